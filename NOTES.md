@@ -1,0 +1,25 @@
+# Notes
+
+## Open questions about the spec
+- **What is the MTU when a probe vanished, and one at least as large arrived?** No number is then both
+  at least the one and below the other. The path shows no inferred MTU until one of the two has gone
+  stale, and shows both sizes. So one lost packet can withhold the number for up to two days.
+- **What is a path?** The spec names no far end. Here it's one agent, one stack and a `target`, which
+  an agent may leave out. Its site is its agent's.
+- **When is a probe stale, and what does re-examining do?** Here it's stale after 24 hours. The
+  nightly pass judges a path again from its fresh probes alone. The service sends no probes itself.
+- **Which paths are suspect?** Here, all that aren't healthy, and not only the black holes.
+- **Why does a layer have a byte count, if its tunnel type has one?** Here a layer takes its type's
+  overhead, unless it gives its own, as `gre:28` does.
+
+## Rules that must always hold
+1. A stack's effective MTU is its link's MTU minus all of its layers' overheads. A stack that this
+   would leave with nothing is refused, however it would come about.
+2. A layer is accepted only if its tunnel type is declared and its byte count is a non-negative integer.
+3. A path's inferred MTU is at least the largest probe that arrived, and below the smallest that vanished.
+4. A path is called a black hole only if a larger probe vanished with no error, and a smaller one on
+   that same path arrived.
+5. No probe is lost or counted twice, and an agent's silence never clears a black hole.
+6. Only an agent's own live key logs probes for it, and that key can do nothing else.
+7. Only a signed-in engineer sees or changes definitions and paths. A session that's been ended does
+   nothing more, and nobody sees or ends someone else's.
