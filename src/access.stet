@@ -1,0 +1,37 @@
+// Who is calling, and which rows they may reach. A statement takes each table from one of these
+// functions, so a handler has to show its caller to get at any row.
+import sql
+import server/auth
+import server/http { SignedIn }
+import server/members
+import server/members_sql
+import server/row_ids
+import server/tables
+
+// ## Callers
+
+pub const accounts = members_sql.Accounts {
+  options: members.Options { idle_timeout: 12h, record_devices: true },
+}
+
+// Someone with a session. Engineers are one team, and share every definition and path.
+pub type Engineer = SignedIn<Text>
+
+pub fn sign_in(request: http.SignInRequest) -> auth.SignIn<Text> {
+  members_sql.identify_caller(request, accounts)
+}
+
+// ## Tables
+
+pub type TunnelTypes {}
+
+TunnelTypes is tables.Shared {
+  name = "tunnel_type"
+  fixed = ["name"]
+}
+
+pub TunnelTypes is row_ids.Table {
+  fn column() -> row_ids.Column { TunnelTypes.whole().ids_in("name") }
+}
+
+pub fn tunnel_types(_: Engineer) -> sql.Writable<TunnelTypes, sql.Everyone> { TunnelTypes.rows() }

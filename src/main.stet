@@ -1,0 +1,56 @@
+// An HTTP service on Postgres that infers the MTU of paths through nested tunnels, and flags their
+// black holes. Any number of copies can share the database. NOTES.md lists the rules that must
+// always hold, and README.md says what checks each.
+
+import cores
+import settings
+import system
+import server/account
+import server/config
+import server/db { Db }
+import server/http { Anyone, NoLimit, Request }
+import server/members
+import server/session
+import server/session_sql
+import server/verbs { Verbs }
+import ./access { accounts }
+import ./database
+import ./tunnel_types
+
+fn add_routes(edit router: http.Router<Text>) {
+  router.with(members.slow, group => {
+    group.write("POST /login", (_: Anyone<NoLimit>, request: Request) => {
+      members.log_in_by_name(request, accounts)
+    })
+  })
+
+  tunnel_types.add_routes(edit router)
+  router.health("/healthz", () => true)
+}
+
+// HOSTS lists the names that the server answers to, and DATABASE_URL names the database.
+fn main() {
+  system.private_file_modes()  // so that this machine's other users can't read what it saves
+  host = settings.host("HOST") else "127.0.0.1"
+  port = settings.port("PORT") else 8080
+  http_config = http.Config { max_body: 65_536 }
+
+  // Check the settings first, since a migration can't be undone.
+  session.bearer_only()
+  http_config.validate(host)
+  account.reserve_hash_memory()
+
+  // Transactions behave as if they ran one at a time, across all copies of the server. So what a
+  // handler has checked is still true when it commits.
+  var opened = db.open_from_settings(db.all_serializable())
+  opened.migrate<database.Migrations>()
+  with Db = opened {
+    members.add_admin_from_env("ADMIN_NAME", "ADMIN_PASSWORD", accounts)
+  }
+
+  cores.each(config.core_count(port), _ => {
+    with Db = opened, session.Sessions = session_sql.in_db() {
+      http.serve(host, port, http_config, access.sign_in, http.json_errors, add_routes)
+    }
+  })
+}

@@ -1,0 +1,27 @@
+// What the scenes share. A scene runs the real server beside an empty database, on a simulated
+// network and clock, which starts on 2027-03-01 just after 09:00 UTC.
+import json
+import server/db { Schema }
+import server/scenarios { Reply, TestClient, anonymous, as_user }
+import server/test_db
+import ./database
+import ./main
+
+pub fn password_of(name: Str) -> Text { "{name} has a long password" }
+
+pub fn with_server(scene: fn()) {
+  settings: [Str] = ["ADMIN_NAME=admin", "ADMIN_PASSWORD={password_of("admin")}"]
+  test_db.run(main.main, database.Migrations.steps, settings: settings, scene)
+}
+
+pub fn try_log_in(name: Str, password: Str) -> Reply {
+  anonymous().post("/login", json.object().put("name", name).put("password", password).finish())
+}
+
+pub fn log_in(name: Str) -> TestClient {
+  as_user(name).with_login(try_log_in(name, password_of(name)))
+}
+
+pub fn declare(engineer: TestClient, name: Str, overhead: Int) -> Reply {
+  engineer.post("/tunnel-types", json.object().put("name", name).put("overhead", overhead).finish())
+}
