@@ -2,7 +2,7 @@
 // functions, so a handler has to show its caller to get at any row.
 import sql
 import server/auth
-import server/http { SignedIn }
+import server/http { SignedIn, Staff }
 import server/members
 import server/members_sql
 import server/row_ids
@@ -16,6 +16,10 @@ pub const accounts = members_sql.Accounts {
 
 // Someone with a session. Engineers are one team, and share every definition and path.
 pub type Engineer = SignedIn<Text>
+
+// An engineer who also invites and removes the others.
+pub type Admin = Staff<Text>
+pub const admin_role = 1
 
 pub fn sign_in(request: http.SignInRequest) -> auth.SignIn<Text> {
   members_sql.identify_caller(request, accounts)

@@ -1,6 +1,7 @@
 // The tables, and the rules that the database keeps about their rows.
 import server/db
 import server/idempotency_sql
+import server/jobs_sql
 import server/members_sql
 import server/session_sql
 
@@ -22,5 +23,7 @@ pub Migrations is db.Schema {
           overhead bigint not null check (overhead >= 0))
         """,
     ),
+    jobs_sql.create_calls_table,
+    members_sql.create_reset_table,
   ]
 }

@@ -25,3 +25,17 @@ pub fn log_in(name: Str) -> TestClient {
 pub fn declare(engineer: TestClient, name: Str, overhead: Int) -> Reply {
   engineer.post("/tunnel-types", json.object().put("name", name).put("overhead", overhead).finish())
 }
+
+pub fn invite(admin: TestClient, name: Str) -> Reply {
+  admin.post("/engineers", json.object().put("name", name).finish())
+}
+
+pub fn try_join(name: Str, code: Str) -> Reply {
+  body = json.object().put("code", code).put("password", password_of(name)).finish()
+  anonymous().post("/join", body)
+}
+
+pub fn add_engineer(admin: TestClient, name: Str) -> TestClient {
+  expect try_join(name, invite(admin, name).text_at("code")).status() == 204
+  log_in(name)
+}

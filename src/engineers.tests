@@ -1,0 +1,55 @@
+import keys { FakeKeys }
+import server/scenarios { anonymous, as_user }
+import ./scenes { add_engineer, declare, invite, log_in, try_join, try_log_in, with_server }
+
+with scenarios
+with Keys, KeyChecks = FakeKeys.with_keys([("DATABASE_URL", "".bytes)])
+
+test "an invitation's code works once, and only the admin gives them out" {
+  with_server(() => {
+    admin = log_in("admin")
+    code = invite(admin, "ann").text_at("code")
+    expect try_log_in("ann", scenes.password_of("ann")).status() == 401
+    expect try_join("ann", "not the code").status() == 403
+    expect try_join("ann", code).status() == 204
+    expect try_join("mallory", code).status() == 403
+
+    ann = log_in("ann")
+    expect declare(ann, "gre", 24).status() == 201
+    expect invite(ann, "bo").status() == 403 and invite(anonymous(), "bo").status() == 401
+    expect ann.get("/engineers").status() == 403
+
+    // Another invitation would let the admin take over her account.
+    expect invite(admin, "ann").status() == 409
+  })
+}
+
+test "an engineer who is removed is shut out at once" {
+  with_server(() => {
+    admin = log_in("admin")
+    ann = add_engineer(admin, "ann")
+    everyone = admin.get("/engineers")
+    expect everyone.text_at("items.1.name") == "ann"
+    (admin_id, ann_id) = (everyone.text_at("items.0.id"), everyone.text_at("items.1.id"))
+    expect ann.delete("/engineers/{admin_id}").status() == 403
+    expect admin.delete("/engineers/{admin_id}").status() == 403
+
+    expect admin.delete("/engineers/{ann_id}").status() == 204
+    expect declare(ann, "gre", 24).status() == 401
+    expect try_log_in("ann", scenes.password_of("ann")).status() == 401
+  })
+}
+
+test "a new password takes the old one, and ends every earlier session" {
+  with_server(() => {
+    (admin, thief) = (log_in("admin"), log_in("admin"))
+    guess = `{"old_password":"only a guess","new_password":"the thief's own"}`
+    expect thief.put("/password", guess).status() == 403
+
+    change = `{"old_password":"admin has a long password","new_password":"a much better one"}`
+    renewed = as_user("admin").with_login(admin.put("/password", change))
+    expect declare(thief, "gre", 24).status() == 401
+    expect declare(renewed, "gre", 24).status() == 201
+    expect try_log_in("admin", "a much better one").status() == 200
+  })
+}
