@@ -8,25 +8,20 @@ import system
 import server/account
 import server/config
 import server/db { Db }
-import server/http { Anyone, NoLimit, Request }
+import server/http
 import server/members
 import server/session
 import server/session_sql
-import server/verbs { Verbs }
 import ./access { accounts }
 import ./database
 import ./engineers
+import ./sessions
 import ./tunnel_types
 
 fn add_routes(edit router: http.Router<Text>) {
-  router.with(members.slow, group => {
-    group.write("POST /login", (_: Anyone<NoLimit>, request: Request) => {
-      members.log_in_by_name(request, accounts)
-    })
-  })
-
   tunnel_types.add_routes(edit router)
   engineers.add_routes(edit router)
+  sessions.add_routes(edit router)
   router.health("/healthz", () => true)
 }
 

@@ -1,0 +1,44 @@
+// Engineers sign in, see where they're signed in, and end any session that they don't recognize.
+import error
+import json { Json }
+import server/http { Anyone, NoLimit, Request, Response }
+import server/idempotency_sql
+import server/members { SessionInfo }
+import server/members_sql
+import server/rules
+import server/verbs { Verbs }
+import ./access { Engineer, accounts }
+
+pub fn add_routes(edit router: http.Router<Text>) {
+  router.with(members.slow, group => group.write("POST /login", start_session))
+  router.write("POST /logout", end_this_session)
+  router.read("GET /sessions", list_sessions)
+  router.write("DELETE /sessions/:id", end_session)
+}
+
+// server/members slows a guesser down itself.
+fn start_session(_: Anyone<NoLimit>, request: Request) -> Response {
+  members.log_in_by_name(request, accounts)
+}
+
+fn end_this_session(engineer: Engineer, request: Request) -> Response {
+  members.log_out(request, engineer, accounts)
+}
+
+data Sessions is Json { items: List<SessionInfo> }
+
+fn list_sessions(engineer: Engineer, request: Request) -> Sessions {
+  Sessions { items: members_sql.list_sessions(request, rules.caller(engineer), accounts) }
+}
+
+// A mistyped id gets 404, so that nobody believes that they've shut out a thief when they haven't.
+fn end_session(engineer: Engineer, request: Request, id: Str) -> Response {
+  if not list_sessions(engineer, request).items.any(session => session.id == id) {
+    fail error.not_found()
+  }
+
+  idempotency_sql.write(request, engineer, tx => {
+    members.end_session(edit tx, engineer.id, id, accounts)
+    http.empty(204)
+  })
+}

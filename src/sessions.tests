@@ -1,0 +1,56 @@
+import keys { FakeKeys }
+import server/scenarios { anonymous, as_user, kill, start, wait }
+import ./scenes { add_engineer, declare, log_in, try_log_in, with_server }
+
+with scenarios
+with Keys, KeyChecks = FakeKeys.with_keys([("DATABASE_URL", "".bytes)])
+
+const firefox: Str = "Mozilla/5.0 (X11; Linux x86_64; rv:128.0) Gecko/20100101 Firefox/128.0"
+
+test "an engineer ends a session that they don't recognize, and keeps their own" {
+  with_server(() => {
+    admin = log_in("admin")
+    wait(1m)
+    login = `{"name":"admin","password":"admin has a long password"}`
+    browser = anonymous().with_header("user-agent", firefox)
+    thief = as_user("thief").with_login(browser.post("/login", login))
+
+    listed = admin.get("/sessions")
+    expect listed.int_at("items.size") == 2
+    expect listed.json_at("items.0.is_current") == "true"
+    expect listed.json_at("items.1.is_current") == "false"
+    expect listed.text_at("items.1.device") == "Firefox on Linux"
+
+    expect admin.delete("/sessions/{listed.text_at("items.1.id")}").status() == 204
+    expect declare(thief, "gre", 24).status() == 401 and thief.get("/sessions").status() == 401
+    expect admin.get("/sessions").int_at("items.size") == 1
+  })
+}
+
+test "nobody sees or ends someone else's session, not even the admin" {
+  with_server(() => {
+    admin = log_in("admin")
+    ann = add_engineer(admin, "ann")
+    id = ann.get("/sessions").text_at("items.0.id")
+    expect not admin.get("/sessions").contains(id)
+    expect admin.delete("/sessions/{id}").status() == 404
+    expect ann.delete("/sessions/mistyped").status() == 404
+    expect ann.get("/sessions").int_at("items.size") == 1
+  })
+}
+
+test "a session takes the password, outlasts a restart, and ends at logout or when it's idle" {
+  with_server(() => {
+    expect try_log_in("admin", "only a guess").status() == 401
+    (first, second) = (log_in("admin"), log_in("admin"))
+    kill()
+    start([])
+    expect first.post("/logout", "").status() == 204
+    expect first.get("/sessions").status() == 401 and second.get("/sessions").status() == 200
+
+    kill()
+    wait(13h)
+    start([])
+    expect second.get("/sessions").status() == 401
+  })
+}
