@@ -1,5 +1,8 @@
 // The kinds of number and name that the definitions and the probes share.
 
+// The size of a packet in bytes, or the largest that something carries, which is its MTU.
+pub type PacketSize = Int where it >= 1
+
 // The bytes that a tunnel's headers add to each packet.
 pub type Overhead = Int where it >= 0
 
