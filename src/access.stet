@@ -39,3 +39,21 @@ pub TunnelTypes is row_ids.Table {
 }
 
 pub fn tunnel_types(_: Engineer) -> sql.Writable<TunnelTypes, sql.Everyone> { TunnelTypes.rows() }
+
+pub type Stacks {}
+
+Stacks is tables.Shared {
+  name = "stack"
+  fixed = ["name"]
+}
+
+pub Stacks is row_ids.Table {
+  fn column() -> row_ids.Column { Stacks.whole().ids_in("name") }
+}
+
+pub fn stacks(_: Engineer) -> sql.Writable<Stacks, sql.Everyone> { Stacks.rows() }
+
+pub type Layers {}
+Layers is tables.Shared { name = "layer" }
+
+pub fn layers(_: Engineer) -> sql.Writable<Layers, sql.Everyone> { Layers.rows() }

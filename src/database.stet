@@ -1,5 +1,6 @@
 // The tables, and the rules that the database keeps about their rows.
 import server/db
+import server/db_rules
 import server/idempotency_sql
 import server/jobs_sql
 import server/members_sql
@@ -25,5 +26,31 @@ pub Migrations is db.Schema {
     ),
     jobs_sql.create_calls_table,
     members_sql.create_reset_table,
+    db.step(
+      "create_stack",
+      """
+        create table stack (
+          name text primary key,
+          link_mtu bigint not null,
+          effective_mtu bigint not null check (effective_mtu > 0));
+        create table layer (
+          stack text not null references stack on delete cascade,
+          depth bigint not null,
+          tunnel_type text not null references tunnel_type,
+          own_overhead bigint check (own_overhead >= 0),
+          primary key (stack, depth));
+        create index layer_by_tunnel_type on layer (tunnel_type)
+        """,
+    ),
+    db_rules.always(
+      "stack_adds_up",
+      "stack",
+      """
+        effective_mtu = link_mtu - (
+          select coalesce(sum(coalesce(layer.own_overhead, tunnel_type.overhead)), 0)
+          from layer join tunnel_type on tunnel_type.name = layer.tunnel_type
+          where layer.stack = stack.name)
+        """,
+    ),
   ]
 }

@@ -16,12 +16,14 @@ import ./access { accounts }
 import ./database
 import ./engineers
 import ./sessions
+import ./stacks
 import ./tunnel_types
 
 fn add_routes(edit router: http.Router<Text>) {
   tunnel_types.add_routes(edit router)
   engineers.add_routes(edit router)
   sessions.add_routes(edit router)
+  stacks.add_routes(edit router)
   router.health("/healthz", () => true)
 }
 

@@ -39,3 +39,16 @@ pub fn add_engineer(admin: TestClient, name: Str) -> TestClient {
   expect try_join(name, invite(admin, name).text_at("code")).status() == 204
   log_in(name)
 }
+
+pub fn define(engineer: TestClient, name: Str, link_mtu: Int, layers: List<Text>) -> Reply {
+  body = json.object().put("name", name).put("link_mtu", link_mtu).put("layers", layers).finish()
+  engineer.post("/stacks", body)
+}
+
+// Signs in the admin, who defines the stack "core", with an effective MTU of 1400.
+pub fn with_core_stack() -> TestClient {
+  admin = log_in("admin")
+  expect declare(admin, "ipsec", 76).status() == 201 and declare(admin, "gre", 24).status() == 201
+  expect define(admin, "core", 1500, ["ipsec", "gre"]).int_at("effective_mtu") == 1400
+  admin
+}
