@@ -95,6 +95,27 @@ fn remove_stack(engineer: Engineer, edit tx: Tx, name: Name) {
   tx.must_change("delete from {access.stacks(engineer)} where name = {name}")
 }
 
+// Call this after changing a tunnel type's overhead. It fails if that leaves any stack no room.
+pub fn recompute_those_using(engineer: Engineer, edit tx: Tx, tunnel_type: Str) {
+  affected = tx.all<StackRow>("""
+    select * from {access.stacks(engineer)}
+    where name in (select stack from {access.layers(engineer)} where tunnel_type = {tunnel_type})
+    order by name
+    """)
+  for stack in affected {
+    mtu = mtu_or_refuse(
+      stack.link_mtu,
+      with_layers(engineer, edit tx, stack).layers,
+    ) catch refusal {
+      fail error.with_field(refusal, "stacks.{stack.name.value}")
+    }
+
+    tx.must_change(
+      "update {access.stacks(engineer)} set effective_mtu = {mtu} where name = {stack.name}"
+    )
+  }
+}
+
 data Declared is Row { name: Text, overhead: Overhead }
 
 fn parse_layers(engineer: Engineer, edit tx: Tx, written: [Text]) -> List<Layer> {

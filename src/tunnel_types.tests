@@ -1,6 +1,7 @@
 import keys { FakeKeys }
+import tasks
 import server/scenarios { anonymous }
-import ./scenes { declare, log_in, with_server }
+import ./scenes { declare, define, log_in, with_core_stack, with_server }
 
 with scenarios
 
@@ -28,5 +29,49 @@ test "a tunnel type needs a usable name and a whole, non-negative overhead" {
       body = `{"name":"gre","overhead":` + overhead + "}"
       expect admin.post("/tunnel-types", body).status() == 400
     }
+  })
+}
+
+test "a new overhead reaches every stack, apart from layers that have their own" {
+  with_server(() => {
+    admin = with_core_stack()
+    _ = define(admin, "mixed", 1500, ["gre", "gre:24", "gre"])
+    expect admin.put("/tunnel-types/gre", `{"overhead":28}`).status() == 200
+    expect admin.get("/stacks/core").int_at("effective_mtu") == 1500 - 76 - 28
+    expect admin.get("/stacks/mixed").int_at("effective_mtu") == 1500 - 28 - 24 - 28
+    expect admin.put("/tunnel-types/vxlan", `{"overhead":50}`).status() == 404
+  })
+}
+
+test "a new overhead that would leave one stack no room changes nothing" {
+  with_server(() => {
+    admin = with_core_stack()
+    _ = define(admin, "tight", 28, ["gre"])
+    refused = admin.put("/tunnel-types/gre", `{"overhead":28}`)
+    expect refused.status() == 400 and refused.text_at("field") == "stacks.tight"
+    expect admin.get("/tunnel-types").json_at("items.0") == `{"name":"gre","overhead":24}`
+    expect admin.get("/stacks/core").int_at("effective_mtu") == 1400
+  })
+}
+
+test "of a new stack and a new overhead that don't fit together, only one is saved" {
+  with_server(() => {
+    admin = with_core_stack()
+    statuses = simulate(only: [], () => tasks.map_index(2, i => {
+      if i == 0 { return define(admin, "tight", 28, ["gre"]).status() }
+      admin.put("/tunnel-types/gre", `{"overhead":28}`).status()
+    }))
+
+    expect statuses == [201, 400] or statuses == [400, 200]
+  })
+}
+
+test "a tunnel type can only be removed once no stack uses it" {
+  with_server(() => {
+    admin = with_core_stack()
+    expect admin.delete("/tunnel-types/gre").status() == 409
+    _ = admin.delete("/stacks/core")
+    expect admin.delete("/tunnel-types/gre").status() == 204
+    expect define(admin, "core", 1500, ["gre"]).status() == 400
   })
 }
