@@ -1,6 +1,7 @@
 // Who is calling, and which rows they may reach. A statement takes each table from one of these
 // functions, so a handler has to show its caller to get at any row.
 import sql
+import server/api_keys_sql
 import server/auth
 import server/http { SignedIn, Staff }
 import server/members
@@ -21,8 +22,11 @@ pub type Engineer = SignedIn<Text>
 pub type Admin = Staff<Text>
 pub const admin_role = 1
 
+// An agent's key is refused by every route that doesn't list its kind in `caller_kinds`.
 pub fn sign_in(request: http.SignInRequest) -> auth.SignIn<Text> {
-  members_sql.identify_caller(request, accounts)
+  by_session = members_sql.identify_caller(request, accounts)
+  if by_session is not :unknown { return by_session }
+  api_keys_sql.by_api_key(request.bearer(), members_sql.account_of)
 }
 
 // ## Tables
@@ -57,3 +61,13 @@ pub type Layers {}
 Layers is tables.Shared { name = "layer" }
 
 pub fn layers(_: Engineer) -> sql.Writable<Layers, sql.Everyone> { Layers.rows() }
+
+pub type Agents {}
+Agents is tables.Shared { name = "agent" }
+
+pub Agents is row_ids.Table {
+  Key = Int
+  fn column() -> row_ids.Column { Agents.whole().ids_in("id") }
+}
+
+pub fn agents(_: Engineer) -> sql.Writable<Agents, sql.Everyone> { Agents.rows() }

@@ -1,4 +1,5 @@
 // The tables, and the rules that the database keeps about their rows.
+import server/api_keys_sql
 import server/db
 import server/db_rules
 import server/idempotency_sql
@@ -50,6 +51,17 @@ pub Migrations is db.Schema {
           select coalesce(sum(coalesce(layer.own_overhead, tunnel_type.overhead)), 0)
           from layer join tunnel_type on tunnel_type.name = layer.tunnel_type
           where layer.stack = stack.name)
+        """,
+    ),
+    api_keys_sql.create_table,
+    db.step(
+      "create_agent",
+      """
+        create table agent (
+          id bigserial primary key,
+          host text not null,
+          site text not null,
+          unique (site, host))
         """,
     ),
   ]

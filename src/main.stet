@@ -13,6 +13,7 @@ import server/members
 import server/session
 import server/session_sql
 import ./access { accounts }
+import ./agents
 import ./database
 import ./engineers
 import ./sessions
@@ -24,6 +25,7 @@ fn add_routes(edit router: http.Router<Text>) {
   engineers.add_routes(edit router)
   sessions.add_routes(edit router)
   stacks.add_routes(edit router)
+  agents.add_routes(edit router)
   router.health("/healthz", () => true)
 }
 

@@ -52,3 +52,16 @@ pub fn with_core_stack() -> TestClient {
   expect define(admin, "core", 1500, ["ipsec", "gre"]).int_at("effective_mtu") == 1400
   admin
 }
+
+pub fn register(engineer: TestClient, host: Str, site: Str) -> Reply {
+  engineer.post("/agents", json.object().put("host", host).put("site", site).finish())
+}
+
+pub fn make_key(engineer: TestClient, agent_id: Int) -> Reply {
+  body = json.object().put("password", password_of(engineer.name)).finish()
+  engineer.post("/agents/{agent_id}/keys", body)
+}
+
+pub fn with_key(name: Str, made: Reply) -> TestClient {
+  as_user(name).with_header("authorization", "Bearer {made.text_at("key")}")
+}
