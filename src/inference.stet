@@ -1,0 +1,184 @@
+// What a path's probes say about it. Probes are folded into an Evidence as they're logged, so a new
+// one costs the same however many came before it.
+import json { Json }
+import sql { Row }
+import ./units { PacketSize }
+
+// A probe that bounced came back with an error. One that vanished left no trace.
+pub type Outcome = arrived | bounced | vanished
+pub Outcome is Json
+pub Outcome is Row
+
+pub data Probe is Row { size: PacketSize, outcome: Outcome }
+
+pub type Status = healthy | black_hole | inconsistent | nothing_arrived
+pub Status is Json
+pub Status is Row
+
+pub data Evidence is Json, Row {
+  smallest_arrived: PacketSize? = none,
+  largest_arrived: PacketSize? = none,
+  smallest_bounced: PacketSize? = none,
+  smallest_vanished: PacketSize? = none,
+
+  // The largest probe that vanished with none as large arriving since. Going by this keeps one
+  // lost packet from being called a black hole, while an old arrival can't hide a new one.
+  largest_missing: PacketSize? = none,
+}
+
+// `probes` are in the order that they were logged.
+pub fn Evidence.of(probes: [Probe]) -> Evidence {
+  claim sums_up(result, probes)
+
+  var evidence = Evidence {}
+  for at, probe in probes {
+    invariant sums_up(evidence, probes[..at])
+
+    proof a_new_probe_is_counted(evidence, probes[..at], probe)
+    evidence = evidence.after(probe)
+  }
+
+  evidence
+}
+
+pub fn Evidence.after(self, probe: Probe) -> Evidence {
+  size = probe.size
+  match probe.outcome {
+    :arrived => Evidence {
+      ..self,
+      smallest_arrived: min(size, @smallest_arrived else size),
+      largest_arrived: max(size, @largest_arrived else size),
+      largest_missing: if @largest_missing is some(missing) and missing > size {
+        missing
+      } else {
+        none
+      },
+    }
+    :bounced => Evidence { ..self, smallest_bounced: min(size, @smallest_bounced else size) }
+    :vanished => Evidence {
+      ..self,
+      smallest_vanished: min(size, @smallest_vanished else size),
+      largest_missing: max(size, @largest_missing else size),
+    }
+  }
+}
+
+// The stack's effective MTU if the probes agree with it, and otherwise the largest size that's
+// known to get through. It's none if nothing arrived, or if a probe that vanished was no larger
+// than one that arrived, since no number is then at least the one and below the other.
+pub fn Evidence.inferred_mtu(self, stack_mtu: PacketSize) -> PacketSize? {
+  largest = try @largest_arrived
+  if @smallest_vanished is some(vanished) and vanished <= largest { return none }
+  if stack_mtu >= largest and not @has_failure_up_to(stack_mtu) { stack_mtu } else { largest }
+}
+
+pub fn Evidence.status(self) -> Status {
+  smallest = @smallest_arrived else return :nothing_arrived
+  if @largest_missing is some(missing) and missing > smallest { return :black_hole }
+  if @largest_arrived is some(largest) and @has_failure_up_to(largest) { return :inconsistent }
+  :healthy
+}
+
+fn Evidence.has_failure_up_to(self, size: PacketSize) -> Bool {
+  (@smallest_bounced is some(bounced) and bounced <= size)
+    or (@smallest_vanished is some(vanished) and vanished <= size)
+}
+
+// ## What's proved
+// These speak of the probes themselves, and share no code with the functions above.
+
+// Whether `evidence` is exactly that of `probes`.
+pub spec fn sums_up(evidence: Evidence, probes: [Probe]) -> Bool {
+  is_smallest(evidence.smallest_arrived, :arrived, probes)
+    and is_largest_arrived(evidence.largest_arrived, probes)
+    and is_smallest(evidence.smallest_bounced, :bounced, probes)
+    and is_smallest(evidence.smallest_vanished, :vanished, probes)
+    and is_largest_missing(evidence.largest_missing, probes)
+}
+
+spec fn is_smallest(found: PacketSize?, outcome: Outcome, probes: [Probe]) -> Bool {
+  size = found else return every probe in probes { probe.outcome != outcome }
+  (any probe in probes { probe.outcome == outcome and probe.size == size })
+    and every probe in probes {
+      if probe.outcome == outcome { size <= probe.size }
+    }
+}
+
+spec fn is_largest_arrived(found: PacketSize?, probes: [Probe]) -> Bool {
+  size = found else return every probe in probes { probe.outcome != :arrived }
+  (any probe in probes { probe.outcome == :arrived and probe.size == size })
+    and every probe in probes {
+      if probe.outcome == :arrived { probe.size <= size }
+    }
+}
+
+spec fn is_largest_missing(found: PacketSize?, probes: [Probe]) -> Bool {
+  size = found else return every at in 0..probes.size { not is_missing(probes, at) }
+  (any at in 0..probes.size { is_missing(probes, at) and probes[at].size == size })
+    and every at in 0..probes.size {
+      if is_missing(probes, at) { probes[at].size <= size }
+    }
+}
+
+// Whether the probe at `at` vanished, and none as large has arrived since.
+spec fn is_missing(probes: [Probe], at: Int) -> Bool {
+  0 <= at < probes.size and probes[at].outcome == :vanished and every later in at + 1..probes.size {
+    if probes[later].outcome == :arrived { probes[later].size < probes[at].size }
+  }
+}
+
+pub proof fn a_new_probe_is_counted(evidence: Evidence, probes: [Probe], probe: Probe) {
+  require sums_up(evidence, probes)
+  claim sums_up(evidence.after(probe), probes + [probe])
+}
+
+pub proof fn the_mtu_fits_the_probes(evidence: Evidence, probes: [Probe], stack_mtu: PacketSize) {
+  require sums_up(evidence, probes)
+  claim if evidence.inferred_mtu(stack_mtu) is some(mtu) { fits(mtu, probes) }
+
+  // It's only withheld if nothing arrived, or if no number would fit.
+  claim every mtu: PacketSize {
+    if fits(mtu, probes) and any probe in probes { probe.outcome == :arrived } {
+      evidence.inferred_mtu(stack_mtu) is not none
+    }
+  }
+
+  // Nobody is told to send a size that has never got through, unless the stack's definition
+  // promises it and no probe that small has failed.
+  claim if evidence.inferred_mtu(stack_mtu) is some(mtu) {
+    (any probe in probes { probe.outcome == :arrived and probe.size == mtu })
+      or (mtu == stack_mtu and every probe in probes {
+        if probe.outcome != :arrived { probe.size > mtu }
+      })
+  }
+}
+
+spec fn fits(mtu: Int, probes: [Probe]) -> Bool {
+  every probe in probes {
+    (if probe.outcome == :arrived { probe.size <= mtu })
+      and (if probe.outcome == :vanished { mtu < probe.size })
+  }
+}
+
+pub proof fn black_holes_are_real(evidence: Evidence, probes: [Probe]) {
+  require sums_up(evidence, probes)
+  claim if evidence.status() == :black_hole {
+    any lost in probes {
+      lost.outcome == :vanished and has_smaller_arrival(lost, probes)
+    }
+  }
+
+  // None is overlooked, unless a probe as large has got through since.
+  claim (evidence.status() == :black_hole) == any at in 0..probes.size {
+    is_missing(probes, at) and has_smaller_arrival(probes[at], probes)
+  }
+
+  // A path on which anything vanished is never called healthy.
+  claim if evidence.status() == :healthy {
+    every probe in probes { probe.outcome != :vanished }
+  }
+}
+
+spec fn has_smaller_arrival(lost: Probe, probes: [Probe]) -> Bool {
+  any probe in probes { probe.outcome == :arrived and probe.size < lost.size }
+}

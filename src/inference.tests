@@ -1,0 +1,43 @@
+fn arrived(size: PacketSize) -> Probe { Probe { size, outcome: :arrived } }
+fn bounced(size: PacketSize) -> Probe { Probe { size, outcome: :bounced } }
+fn vanished(size: PacketSize) -> Probe { Probe { size, outcome: :vanished } }
+
+// On a stack whose effective MTU is 1400.
+fn verdict(probes: [Probe]) -> (Status, PacketSize?) {
+  evidence = Evidence.of(probes)
+  (evidence.status(), evidence.inferred_mtu(1400))
+}
+
+test "the stack's MTU stands until a probe disagrees with it" {
+  expect verdict([arrived(1200)]) == (:healthy, 1400)
+  expect verdict([arrived(1200), bounced(1401)]) == (:healthy, 1400)
+  expect verdict([arrived(1200), bounced(1400)]) == (:healthy, 1200)
+  expect verdict([arrived(1450), arrived(1200)]) == (:healthy, 1450)
+}
+
+test "a black hole takes a probe that vanished and a smaller one that arrived, in either order" {
+  expect verdict([arrived(1299), vanished(1300)]) == (:black_hole, 1299)
+  expect verdict([vanished(1300), arrived(1299)]) == (:black_hole, 1299)
+  expect verdict([arrived(1200), vanished(1500)]) == (:black_hole, 1400)
+  expect verdict([arrived(1200), vanished(1300), bounced(1300)]) == (:black_hole, 1200)
+}
+
+test "nothing is inferred until something arrives" {
+  expect verdict([]) == (:nothing_arrived, none)
+  expect verdict([vanished(1500), bounced(1300), vanished(64)]) == (:nothing_arrived, none)
+}
+
+test "a tie or a lost packet is no black hole, and leaves no MTU that fits" {
+  expect verdict([arrived(1300), vanished(1300)]) == (:inconsistent, none)
+  expect verdict([arrived(1300), vanished(64)]) == (:inconsistent, none)
+  expect verdict([arrived(64), vanished(1300), arrived(1300)]) == (:inconsistent, none)
+}
+
+test "a size that used to arrive doesn't hide that it now fails" {
+  expect verdict([arrived(1400), vanished(1400), arrived(1200)]) == (:black_hole, none)
+  expect verdict([arrived(1400), bounced(1400)]) == (:inconsistent, 1400)
+}
+
+test "a lost small packet doesn't hide a black hole" {
+  expect verdict([vanished(1500), vanished(64), arrived(1200)]) == (:black_hole, none)
+}
