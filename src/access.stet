@@ -3,6 +3,7 @@
 import sql
 import server/api_keys_sql
 import server/auth
+import server/db { Tx }
 import server/http { SignedIn, Staff }
 import server/members
 import server/members_sql
@@ -21,6 +22,15 @@ pub type Engineer = SignedIn<Text>
 // An engineer who also invites and removes the others.
 pub type Admin = Staff<Text>
 pub const admin_role = 1
+
+// An agent with a live key. Revoking the key waits for the request's transaction.
+pub check ProbeAgent { pub readonly id: Int }
+
+// Fails with 401 for anyone else.
+pub fn probe_agent(edit tx: Tx, caller: SignedIn<Text>) -> ProbeAgent {
+  device_id = api_keys_sql.lock_device(edit tx, caller)
+  ProbeAgent { id: device_id.to_int() else panic("a key's device is always an agent's id") }
+}
 
 // An agent's key is refused by every route that doesn't list its kind in `caller_kinds`.
 pub fn sign_in(request: http.SignInRequest) -> auth.SignIn<Text> {
@@ -71,3 +81,30 @@ pub Agents is row_ids.Table {
 }
 
 pub fn agents(_: Engineer) -> sql.Writable<Agents, sql.Everyone> { Agents.rows() }
+
+pub type Paths {}
+
+Paths is tables.Shared {
+  name = "path"
+  fixed = ["agent_id", "stack", "target"]
+}
+
+pub fn paths(_: Engineer) -> sql.Rows<Paths> { Paths.rows().read_only() }
+
+pub type Probes {}
+Probes is tables.Shared { name = "probe" }
+
+pub fn probes(_: Engineer) -> sql.Rows<Probes> { Probes.rows().read_only() }
+
+// ## What an agent reaches
+// It may read the stacks, and write only its own paths and their probes.
+
+pub fn ProbeAgent.stacks(self) -> sql.Rows<Stacks> { Stacks.rows().read_only() }
+
+pub fn ProbeAgent.paths(self) -> sql.Writable<Paths, sql.Everyone> {
+  Paths.rows().restrict_to("agent_id = {@id}")
+}
+
+pub fn ProbeAgent.probes(self) -> sql.Writable<Probes, sql.Everyone> {
+  Probes.rows().restrict_to("exists (select 1 from {@paths()} where path.id = probe.path_id)")
+}

@@ -64,5 +64,34 @@ pub Migrations is db.Schema {
           unique (site, host))
         """,
     ),
+    db.step(
+      "create_path_and_probe",
+      """
+        create table path (
+          id bigserial primary key,
+          agent_id bigint not null references agent,
+          stack text not null references stack,
+          target text not null,
+          smallest_arrived bigint,
+          largest_arrived bigint,
+          smallest_bounced bigint,
+          smallest_vanished bigint,
+          largest_missing bigint,
+          status text not null,
+          last_probe_at timestamptz not null,
+          unique (agent_id, stack, target),
+          constraint black_hole_has_evidence
+            check (status <> 'black_hole' or (largest_missing > smallest_arrived) is true));
+        create index path_by_stack on path (stack, id);
+        create index path_by_status on path (status, id);
+        create table probe (
+          id bigserial primary key,
+          path_id bigint not null references path,
+          size bigint not null check (size > 0),
+          outcome text not null check (outcome in ('arrived', 'bounced', 'vanished')),
+          logged_at timestamptz not null);
+        create index probe_by_path on probe (path_id, id)
+        """,
+    ),
   ]
 }

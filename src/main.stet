@@ -16,6 +16,8 @@ import ./access { accounts }
 import ./agents
 import ./database
 import ./engineers
+import ./paths
+import ./probes
 import ./sessions
 import ./stacks
 import ./tunnel_types
@@ -26,6 +28,8 @@ fn add_routes(edit router: http.Router<Text>) {
   sessions.add_routes(edit router)
   stacks.add_routes(edit router)
   agents.add_routes(edit router)
+  paths.add_routes(edit router)
+  probes.add_routes(edit router)
   router.health("/healthz", () => true)
 }
 

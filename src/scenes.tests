@@ -65,3 +65,18 @@ pub fn make_key(engineer: TestClient, agent_id: Int) -> Reply {
 pub fn with_key(name: Str, made: Reply) -> TestClient {
   as_user(name).with_header("authorization", "Bearer {made.text_at("key")}")
 }
+
+pub fn add_agent(engineer: TestClient, host: Str, site: Str) -> TestClient {
+  with_key(host, make_key(engineer, register(engineer, host, site).int_at("id")))
+}
+
+pub fn probe(
+  agent: TestClient,
+  size: Int,
+  outcome: Str,
+  stack: Str = "core",
+  target: Str = "",
+) -> Reply {
+  body = json.object().put("stack", stack).put("target", target).put("size", size)
+  agent.post("/probes", body.put("outcome", outcome).finish())
+}

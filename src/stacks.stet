@@ -92,6 +92,11 @@ fn redefine_stack(engineer: Engineer, edit tx: Tx, name: Name, new: Definition) 
 }
 
 fn remove_stack(engineer: Engineer, edit tx: Tx, name: Name) {
+  if tx.one<Int>("select id from {access.paths(engineer)} where stack = {name} limit 1")
+      is not none {
+    fail error.conflict("probes have crossed that stack", code: "in_use")
+  }
+
   tx.must_change("delete from {access.stacks(engineer)} where name = {name}")
 }
 

@@ -1,0 +1,54 @@
+// Agents log their probes. Each is saved in one transaction with what it changes about its path.
+import error
+import json { Json }
+import sql { Row }
+import server/db { Tx }
+import server/http { Created, SignedIn }
+import server/row
+import server/verbs { Verbs }
+import ./access { ProbeAgent }
+import ./inference { Evidence, Outcome, Probe, Status }
+import ./units { Name, PacketSize }
+
+pub fn add_routes(edit router: http.Router<Text>) {
+  router.with(http.Options { caller_kinds: ["device"] }, group => {
+    group.change("POST /probes", log_probe)
+  })
+}
+
+type Target = Text where it.char_count() <= 255, "can have at most 255 characters"
+
+data NewProbe is Json { stack: Name, target: Target = "", size: PacketSize, outcome: Outcome }
+data Logged is Json { id: Int, path_id: Int, path_status: Status }
+
+data Findings is Row { id: Int, evidence: Evidence, status: Status, last_probe_at: Moment }
+
+fn log_probe(caller: SignedIn<Text>, edit tx: Tx, new: NewProbe) -> Created<Logged> {
+  agent = access.probe_agent(edit tx, caller)
+  path = find_or_add_path(agent, edit tx, new.stack, new.target)
+  logged_at = Clock.now()
+  evidence = path.evidence.after(Probe { size: new.size, outcome: new.outcome })
+  status = evidence.status()
+  tx.save(agent.paths(), path, Findings { ..path, evidence, status, last_probe_at: logged_at })
+  id = row.required(tx.execute_one<Int>("""
+    insert into {agent.probes()} (path_id, size, outcome, logged_at)
+    values ({path.id}, {new.size}, {new.outcome}, {logged_at}) returning id
+    """))
+  Created(Logged { id, path_id: path.id, path_status: status })
+}
+
+// The path is locked, so that its probes' ids are in the order that they were counted.
+fn find_or_add_path(agent: ProbeAgent, edit tx: Tx, stack: Str, target: Str) -> Findings {
+  known = tx.one<Findings>(
+    "select * from {agent.paths()} where stack = {stack} and target = {target} for update"
+  )
+  if known is some(path) { return path }
+  if tx.one<Text>("select name from {agent.stacks()} where name = {stack}") is none {
+    fail error.with_field(error.bad_request("must name a stack", code: "unknown_stack"), "stack")
+  }
+
+  row.required(tx.execute_one<Findings>("""
+    insert into {agent.paths()} (agent_id, stack, target, status, last_probe_at)
+    values ({agent.id}, {stack}, {target}, {Evidence {}.status()}, now()) returning *
+    """))
+}

@@ -1,0 +1,101 @@
+import keys { FakeKeys }
+import tasks
+import server/scenarios { anonymous }
+import ./scenes {
+  add_agent, add_engineer, define, make_key, probe, register, with_core_stack, with_key,
+  with_server,
+}
+
+with scenarios
+with Keys, KeyChecks = FakeKeys.with_keys([("DATABASE_URL", "".bytes)])
+
+test "probes add up to a path's status and MTU, which follows its stack" {
+  with_server(() => {
+    admin = with_core_stack()
+    agent = add_agent(admin, "edge1", "ams")
+    expect probe(agent, 1300, "vanished").text_at("path_status") == "nothing_arrived"
+    expect admin.get("/paths/1").json_at("inferred_mtu") == "null"
+    expect probe(agent, 1200, "arrived").text_at("path_status") == "black_hole"
+
+    path = admin.get("/paths/1")
+    expect path.text_at("site") == "ams" and path.text_at("status") == "black_hole"
+    expect path.int_at("stack_mtu") == 1400 and path.int_at("inferred_mtu") == 1200
+    expect path.int_at("evidence.smallest_vanished") == 1300
+    expect admin.get("/paths/1/probes").text_at("items.0.outcome") == "arrived"
+
+    _ = admin.put("/stacks/core", `{"link_mtu":1350,"layers":["ipsec","gre"]}`)
+    expect admin.get("/paths/1").int_at("inferred_mtu") == 1250
+    expect admin.delete("/stacks/core").status() == 409
+    expect admin.get("/paths/2").status() == 404 and admin.get("/paths/2/probes").status() == 404
+  })
+}
+
+test "an arrival on another path makes no black hole" {
+  with_server(() => {
+    admin = with_core_stack()
+    _ = define(admin, "backup", 1500, ["gre"])
+    (agent, neighbor) = (add_agent(admin, "edge1", "ams"), add_agent(admin, "edge2", "ams"))
+    _ = probe(neighbor, 1200, "arrived")
+    _ = probe(agent, 1200, "arrived", stack: "backup")
+    _ = probe(agent, 1200, "arrived", target: "fra")
+    lost = probe(agent, 1300, "vanished")
+    expect lost.int_at("path_id") == 4 and lost.text_at("path_status") == "nothing_arrived"
+  })
+}
+
+test "a probe needs a known stack, a positive size and one of the three outcomes" {
+  with_server(() => {
+    admin = with_core_stack()
+    agent = add_agent(admin, "edge1", "ams")
+    expect probe(agent, 1200, "arrived", stack: "other").text_at("code") == "unknown_stack"
+    expect probe(agent, 0, "arrived").status() == 400 and probe(agent, 1200, "lost").status() == 400
+    expect admin.get("/paths/1").status() == 404
+  })
+}
+
+test "only a live key logs probes, and it outlasts the engineer who made it" {
+  with_server(() => {
+    admin = with_core_stack()
+    made = make_key(add_engineer(admin, "ann"), register(admin, "edge1", "ams").int_at("id"))
+    _ = admin.delete("/engineers/{admin.get("/engineers").text_at("items.1.id")}")
+    agent = with_key("edge1", made)
+    expect probe(agent, 1200, "arrived").status() == 201
+    expect probe(admin, 1200, "arrived").status() == 401
+    expect probe(anonymous(), 1200, "arrived").status() == 401
+
+    _ = admin.delete("/agents/1/keys/{made.text_at("id")}")
+    expect probe(agent, 1200, "arrived").status() == 401
+    expect admin.get("/paths/1/probes").int_at("items.size") == 1
+  })
+}
+
+test "probes that are logged at once on a new path all count" {
+  with_server(() => {
+    admin = with_core_stack()
+    agent = add_agent(admin, "edge1", "ams")
+    sent: [(Int, Str)] = [
+      (1100, "arrived"),
+      (1200, "arrived"),
+      (1300, "vanished"),
+      (1500, "bounced"),
+    ]
+    replies = simulate(only: [], () => tasks.map_index(4, i => probe(agent, sent[i].0, sent[i].1)))
+    expect replies.all(reply => reply.status() == 201)
+
+    id = replies[0].int_at("path_id")
+    expect admin.get("/paths/{id}/probes").int_at("items.size") == 4
+    expect admin.get("/paths/{id}").json_at("evidence")
+      == `{"smallest_arrived":1100,"largest_arrived":1200,"smallest_bounced":1500,`
+        + `"smallest_vanished":1300,"largest_missing":1300}`
+  })
+}
+
+test "a probe that's sent again under its idempotency key counts once, even if a reply is lost" {
+  with_server(() => {
+    admin = with_core_stack()
+    agent = add_agent(admin, "edge1", "ams").with_header("idempotency-key", "first")
+    _ = simulate(only: [:lost_reply], () => probe(agent, 1200, "arrived"))
+    id = probe(agent, 1200, "arrived").int_at("path_id")
+    expect admin.get("/paths/{id}/probes").int_at("items.size") == 1
+  })
+}
