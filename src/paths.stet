@@ -8,48 +8,30 @@ import server/http
 import server/owned
 import server/verbs { Verbs }
 import ./access { Engineer }
-import ./inference { Evidence, Outcome, Status }
+import ./inference { Outcome }
+import ./path_search { PathRow, Search }
 import ./units { PacketSize }
 
 pub fn add_routes(edit router: http.Router<Text>) {
+  router.read("GET /paths", list_paths)
   router.query("GET /paths/:id", show_path)
   router.query("GET /paths/:id/probes", list_probes)
-}
-
-data PathRow is Json, Row {
-  id: Int,
-  site: Text,
-  host: Text,
-  target: Text,
-  stack: Text,
-  stack_mtu: PacketSize,
-  status: Status,
-  evidence: Evidence,
-  last_probe_at: Moment,
-}
-
-fn all_paths(engineer: Engineer) -> sql.Rows<PathRow> {
-  """
-    select
-      path.id, agent.site, agent.host, path.target, path.stack, stack.effective_mtu as stack_mtu,
-      path.status, path.smallest_arrived, path.largest_arrived, path.smallest_bounced,
-      path.smallest_vanished, path.largest_missing, path.last_probe_at
-    from {access.paths(engineer)}
-    join {access.agents(engineer)} on agent.id = path.agent_id
-    join {access.stacks(engineer)} on stack.name = path.stack
-    """
 }
 
 data Report { path: format.Flat<PathRow>, inferred_mtu: PacketSize? }
 Report is Json { writes_null = true }
 
-// The inferred MTU isn't stored, so that it can't fall behind a change to the stack.
 fn report_on(path: PathRow) -> Report {
-  Report { path: format.Flat(path), inferred_mtu: path.evidence.inferred_mtu(path.stack_mtu) }
+  Report { path: format.Flat(path), inferred_mtu: path.inferred_mtu() }
+}
+
+fn list_paths(engineer: Engineer, search: Search, paging: owned.Wanted<100>) -> Page<Report> {
+  page = search.query(engineer).page<PathRow>(paging.page())
+  Page { items: page.items.map(report_on), next: page.next }
 }
 
 fn show_path(engineer: Engineer, edit tx: Tx, id: Int) -> Report {
-  report_on(error.found(tx.find<PathRow>(all_paths(engineer), id)))
+  report_on(error.found(tx.find<PathRow>(path_search.all_paths(engineer), id)))
 }
 
 data LoggedProbe is Json, Row { id: Int, size: Int, outcome: Outcome, logged_at: Moment }

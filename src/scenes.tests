@@ -80,3 +80,27 @@ pub fn probe(
   body = json.object().put("stack", stack).put("target", target).put("size", size)
   agent.post("/probes", body.put("outcome", outcome).finish())
 }
+
+// Logs the probes of four paths, and returns the admin.
+//   1  ams  core    healthy
+//   2  ams  backup  black_hole
+//   3  fra  core    nothing_arrived
+//   4  fra  core    black_hole
+pub fn with_four_paths() -> TestClient {
+  admin = with_core_stack()
+  _ = define(admin, "backup", 1500, ["gre"])
+  (ams, fra) = (add_agent(admin, "edge1", "ams"), add_agent(admin, "edge2", "fra"))
+  _ = probe(ams, 1400, "arrived")
+  _ = probe(ams, 1300, "arrived", stack: "backup")
+  _ = probe(ams, 1450, "vanished", stack: "backup")
+  _ = probe(fra, 1200, "bounced")
+  _ = probe(fra, 1200, "arrived", target: "lhr")
+  _ = probe(fra, 1350, "vanished", target: "lhr")
+  admin
+}
+
+// Returns the ids of the paths that a query string finds.
+pub fn found(engineer: TestClient, query: Str) -> List<Int> {
+  page = engineer.get("/paths?{query}")
+  List.filled_by(Size(page.int_at("items.size")), i => page.int_at("items.{i}.id"))
+}

@@ -1,0 +1,101 @@
+// Turns an engineer's filter into SQL over paths and their probes.
+import filters { Filter }
+import json { Json }
+import sql { Row }
+import server/db_query { column }
+import server/http
+import ./access { Engineer }
+import ./inference { Evidence, Status }
+import ./units { PacketSize }
+
+pub data PathRow is Json, Row {
+  id: Int,
+  site: Text,
+  host: Text,
+  target: Text,
+  stack: Text,
+  stack_mtu: PacketSize,
+  status: Status,
+  evidence: Evidence,
+  last_probe_at: Moment,
+}
+
+// The inferred MTU isn't stored, so that it can't fall behind a change to the stack.
+pub fn PathRow.inferred_mtu(self) -> PacketSize? { @evidence.inferred_mtu(@stack_mtu) }
+
+pub fn all_paths(engineer: Engineer) -> sql.Rows<PathRow> {
+  """
+    select
+      path.id, agent.site, agent.host, path.target, path.stack, stack.effective_mtu as stack_mtu,
+      path.status, path.smallest_arrived, path.largest_arrived, path.smallest_bounced,
+      path.smallest_vanished, path.largest_missing, path.last_probe_at
+    from {access.paths(engineer)}
+    join {access.agents(engineer)} on agent.id = path.agent_id
+    join {access.stacks(engineer)} on stack.name = path.stack
+    """
+}
+
+// A path has to pass each of these that's given, by matching any one of its values.
+pub data Search is http.Query {
+  site: List<Text> = [],
+  stack: List<Text> = [],
+  status: List<Status> = [],
+  filter: Text = "",
+  sort: Text = "",
+}
+
+pub fn Search.query(self, engineer: Engineer) -> db_query.Query {
+  conditions: List<Filter> = [
+    is_one_of("site", @site),
+    is_one_of("stack", @stack),
+    is_one_of("status", @status.map(status => copy status.name)),
+    if @filter.is_blank() { filters.everything() } else { filters.parse(@filter) },
+  ]
+
+  sort = filters.parse_sort(@sort)
+  db_query.build("paths", :all_of(conditions), sort, name => table_for(engineer, name))
+}
+
+fn is_one_of(field: Str, values: [Text]) -> Filter {
+  if values.is_empty() { return filters.everything() }
+  :any_of(values.map(value => filters.compare(field, :equal, :text(value))))
+}
+
+fn table_for(engineer: Engineer, name: Str) -> db_query.Table {
+  from constants
+
+  match name {
+    "paths" => db_query.table(
+      all_paths(engineer),
+      fields: [
+        column("id", :int),
+        column("site", :text),
+        column("host", :text),
+        column("target", :text),
+        column("stack", :text),
+        column("stack_mtu", :int),
+        column("status", :text),
+        column("smallest_arrived", :int),
+        column("largest_arrived", :int),
+        column("smallest_bounced", :int),
+        column("smallest_vanished", :int),
+        column("largest_missing", :int),
+        column("last_probe_at", :time),
+      ],
+      rule: filters.everything(),
+      relations: [db_query.relation("probes", "id", "probes", "path_id")],
+    )
+    "probes" => db_query.table(
+      access.probes(engineer),
+      fields: [
+        column("id", :int),
+        column("path_id", :int),
+        column("size", :int),
+        column("outcome", :text),
+        column("logged_at", :time),
+      ],
+      rule: filters.everything(),
+    )
+    else => panic("only the tables above are ever named")
+  }
+}

@@ -1,0 +1,44 @@
+import keys { FakeKeys }
+import server/scenarios
+import ./scenes { found, with_four_paths, with_server }
+
+with scenarios
+with Keys, KeyChecks = FakeKeys.with_keys([("DATABASE_URL", "".bytes)])
+
+fn filtered(filter: Str) -> Text { "filter={filter.percent_encode()}" }
+
+test "paths are filtered by site, stack and status, alone or together" {
+  with_server(() => {
+    admin = with_four_paths()
+    expect found(admin, "") == [1, 2, 3, 4]
+    expect found(admin, "site=fra") == [3, 4]
+    expect found(admin, "stack=core") == [1, 3, 4]
+    expect found(admin, "status=black_hole") == [2, 4]
+    expect found(admin, "status=black_hole&stack=core&site=fra") == [4]
+    expect found(admin, "status=healthy&status=nothing_arrived") == [1, 3]
+    expect found(admin, "site={"ams' or '1'='1".percent_encode()}").is_empty()
+    expect admin.get("/paths?status=blackhole").status() == 400
+    expect admin.get("/paths").json_at("items.1") == admin.get("/paths/2").body
+  })
+}
+
+test "a filter can compare fields and look at probes" {
+  with_server(() => {
+    admin = with_four_paths()
+    expect found(admin, filtered("smallest_bounced <= stack_mtu")) == [3]
+    expect found(admin, filtered(`probes.any(outcome = "vanished" and size < 1400)`)) == [4]
+    expect found(admin, "site=ams&" + filtered("id = 1 or id = 3")) == [1]
+    for bad in ["secret = 1", "id =", `id = "x"`] {
+      expect admin.get("/paths?{filtered(bad)}").status() == 400
+    }
+  })
+}
+
+test "a sorted list comes a page at a time" {
+  with_server(() => {
+    admin = with_four_paths()
+    query = "sort=status,-id&limit=3"
+    expect found(admin, query) == [4, 2, 1]
+    expect found(admin, "{query}&after={admin.get("/paths?{query}").text_at("next")}") == [3]
+  })
+}
