@@ -2,12 +2,14 @@
 
 ## Open questions about the spec
 - **What is the MTU when a probe vanished, and one at least as large arrived?** No number is then both
-  at least the one and below the other. The path shows no inferred MTU until one of the two has gone
-  stale, and shows both sizes. So one lost packet can withhold the number for up to two days.
+  at least the one and below the other. The path shows no inferred MTU until a nightly pass drops one
+  of the two, and shows both sizes. So one lost packet can withhold a busy path's number for two days.
 - **What is a path?** The spec names no far end. Here it's one agent, one stack and a `target`, which
   an agent may leave out. Its site is its agent's.
 - **When is a probe stale, and what does re-examining do?** Here it's stale after 24 hours. The
-  nightly pass judges a path again from its fresh probes alone. The service sends no probes itself.
+  nightly pass judges a path again from the 24 hours up to its last probe, and marks it stale if that
+  one is stale too. So a black hole is cleared if an agent goes on for a day with only small probes.
+  The service sends no probes itself.
 - **Which paths are suspect?** Here, all that aren't healthy, and not only the black holes.
 - **Why does a layer have a byte count, if its tunnel type has one?** Here a layer takes its type's
   overhead, unless it gives its own, as `gre:28` does.

@@ -7,4 +7,5 @@ limits src/main.stet
 
   // One file says which rows a statement can reach. Plain SQL can reach any (stet doc POSTGRES).
   only src/access may use server/tables
+  only src/nightly may use src/access.paths_to_review, src/access.paths_for_review, src/access.probes_for_review
   nobody may use db.unchecked

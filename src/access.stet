@@ -5,6 +5,7 @@ import server/api_keys_sql
 import server/auth
 import server/db { Tx }
 import server/http { SignedIn, Staff }
+import server/jobs_sql
 import server/members
 import server/members_sql
 import server/row_ids
@@ -108,3 +109,14 @@ pub fn ProbeAgent.paths(self) -> sql.Writable<Paths, sql.Everyone> {
 pub fn ProbeAgent.probes(self) -> sql.Writable<Probes, sql.Everyone> {
   Probes.rows().restrict_to("exists (select 1 from {@paths()} where path.id = probe.path_id)")
 }
+
+// ## What the nightly pass reaches
+// It has no caller, so package.stet lets only nightly.stet use these.
+
+pub fn paths_to_review() -> jobs_sql.Times<Paths, tables.Nobody> {
+  jobs_sql.times(Paths.whole(), "review_at", key: "id")
+}
+
+pub fn paths_for_review() -> sql.Writable<Paths, sql.Everyone> { Paths.rows() }
+
+pub fn probes_for_review() -> sql.Rows<Probes> { Probes.rows().read_only() }

@@ -93,5 +93,14 @@ pub Migrations is db.Schema {
         create index probe_by_path on probe (path_id, id)
         """,
     ),
+    db.step(
+      "add_path_review_at",
+      """
+        alter table path add column review_at timestamptz;
+        update path set review_at = now();
+        comment on column path.review_at is 'The next nightly pass, or null if the path is stale';
+        create index path_by_review_at on path (review_at, id) where review_at is not null
+        """,
+    ),
   ]
 }

@@ -16,6 +16,7 @@ import ./access { accounts }
 import ./agents
 import ./database
 import ./engineers
+import ./nightly
 import ./paths
 import ./probes
 import ./sessions
@@ -30,6 +31,7 @@ fn add_routes(edit router: http.Router<Text>) {
   agents.add_routes(edit router)
   paths.add_routes(edit router)
   probes.add_routes(edit router)
+  router.background(nightly.run)
   router.health("/healthz", () => true)
 }
 

@@ -18,6 +18,7 @@ pub data PathRow is Json, Row {
   status: Status,
   evidence: Evidence,
   last_probe_at: Moment,
+  is_stale: Bool,
 }
 
 // The inferred MTU isn't stored, so that it can't fall behind a change to the stack.
@@ -28,7 +29,8 @@ pub fn all_paths(engineer: Engineer) -> sql.Rows<PathRow> {
     select
       path.id, agent.site, agent.host, path.target, path.stack, stack.effective_mtu as stack_mtu,
       path.status, path.smallest_arrived, path.largest_arrived, path.smallest_bounced,
-      path.smallest_vanished, path.largest_missing, path.last_probe_at
+      path.smallest_vanished, path.largest_missing, path.last_probe_at,
+      path.review_at is null as is_stale
     from {access.paths(engineer)}
     join {access.agents(engineer)} on agent.id = path.agent_id
     join {access.stacks(engineer)} on stack.name = path.stack
@@ -40,6 +42,7 @@ pub data Search is http.Query {
   site: List<Text> = [],
   stack: List<Text> = [],
   status: List<Status> = [],
+  is_stale: Bool? = none,
   filter: Text = "",
   sort: Text = "",
 }
@@ -49,6 +52,11 @@ pub fn Search.query(self, engineer: Engineer) -> db_query.Query {
     is_one_of("site", @site),
     is_one_of("stack", @stack),
     is_one_of("status", @status.map(status => copy status.name)),
+    if @is_stale is some(wanted) {
+      filters.compare("is_stale", :equal, :bool(wanted))
+    } else {
+      filters.everything()
+    },
     if @filter.is_blank() { filters.everything() } else { filters.parse(@filter) },
   ]
 
@@ -81,6 +89,7 @@ fn table_for(engineer: Engineer, name: Str) -> db_query.Table {
         column("smallest_vanished", :int),
         column("largest_missing", :int),
         column("last_probe_at", :time),
+        column("is_stale", :bool),
       ],
       rule: filters.everything(),
       relations: [db_query.relation("probes", "id", "probes", "path_id")],

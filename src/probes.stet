@@ -8,6 +8,7 @@ import server/row
 import server/verbs { Verbs }
 import ./access { ProbeAgent }
 import ./inference { Evidence, Outcome, Probe, Status }
+import ./nightly
 import ./units { Name, PacketSize }
 
 pub fn add_routes(edit router: http.Router<Text>) {
@@ -21,7 +22,13 @@ type Target = Text where it.char_count() <= 255, "can have at most 255 character
 data NewProbe is Json { stack: Name, target: Target = "", size: PacketSize, outcome: Outcome }
 data Logged is Json { id: Int, path_id: Int, path_status: Status }
 
-data Findings is Row { id: Int, evidence: Evidence, status: Status, last_probe_at: Moment }
+data Findings is Row {
+  id: Int,
+  evidence: Evidence,
+  status: Status,
+  last_probe_at: Moment,
+  review_at: Moment?,
+}
 
 fn log_probe(caller: SignedIn<Text>, edit tx: Tx, new: NewProbe) -> Created<Logged> {
   agent = access.probe_agent(edit tx, caller)
@@ -29,7 +36,15 @@ fn log_probe(caller: SignedIn<Text>, edit tx: Tx, new: NewProbe) -> Created<Logg
   logged_at = Clock.now()
   evidence = path.evidence.after(Probe { size: new.size, outcome: new.outcome })
   status = evidence.status()
-  tx.save(agent.paths(), path, Findings { ..path, evidence, status, last_probe_at: logged_at })
+  review_at = path.review_at else nightly.next_pass(logged_at)
+  tx.save(agent.paths(), path, Findings {
+    ..path,
+    evidence,
+    status,
+    last_probe_at: logged_at,
+    review_at,
+  })
+
   id = row.required(tx.execute_one<Int>("""
     insert into {agent.probes()} (path_id, size, outcome, logged_at)
     values ({path.id}, {new.size}, {new.outcome}, {logged_at}) returning id

@@ -1,0 +1,46 @@
+// The nightly pass, which stops counting stale probes and marks the paths that have only those.
+//
+// Each path holds the time of its next review, and gets a transaction of its own. One transaction
+// for every path would keep conflicting with the agents, and a server that was down overnight
+// would miss it.
+import sql { Row }
+import server/db { Tx }
+import server/row
+import ./access
+import ./inference { Evidence, Probe, Status }
+
+const stale_after = 24h
+const time_of_day = 3h  // UTC
+
+pub fn next_pass(now: Moment) -> Moment {
+  since_last_pass = (now.seconds() - time_of_day.seconds()).floor_mod(24h.seconds())
+  Moment.from_seconds(now.seconds() - since_last_pass) + 24h
+}
+
+pub fn run() { access.paths_to_review().when_due(review) }
+
+data Review is Row {
+  id: Int,
+  evidence: Evidence,
+  status: Status,
+  last_probe_at: Moment,
+  review_at: Moment?,
+}
+
+fn review(_owner: Text, edit tx: Tx, id: Str) {
+  paths = access.paths_for_review()
+  path = row.required(tx.one<Review>("select * from {paths} where id = {id}::int8"))
+
+  // Going back from the last probe, and not from now, keeps an agent's silence from clearing a
+  // black hole. Only the last of each size and outcome can affect the evidence.
+  evidence = Evidence.of(tx.all<Probe>("""
+    select size, outcome from {access.probes_for_review()}
+    where path_id = {path.id} and logged_at >= {path.last_probe_at - stale_after}
+    group by size, outcome order by max(id)
+    """))
+
+  // A stale path isn't reviewed again until it gets another probe.
+  now = Clock.now()
+  review_at = if now - path.last_probe_at > stale_after { none } else { some(next_pass(now)) }
+  tx.save(paths, path, Review { ..path, evidence, status: evidence.status(), review_at })
+}

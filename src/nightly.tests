@@ -1,0 +1,100 @@
+import keys { FakeKeys }
+import time
+import server/scenarios { kill, start, wait }
+import ./scenes { add_agent, found, log_in, probe, with_core_stack, with_server }
+
+with Keys, KeyChecks = FakeKeys.with_keys([("DATABASE_URL", "".bytes)])
+
+fn at(text: Str) -> Moment { time.parse(text) else panic("not a time") }
+
+// Time passes quickest while the server is off.
+fn skip_to(text: Str) {
+  kill()
+  wait(at(text) - Clock.now())
+  start([])
+  wait(10s)
+}
+
+test "the next pass is at 03:00 UTC, and never now" {
+  expect next_pass(at("2027-03-01T02:59:59.999Z")) == at("2027-03-01T03:00:00Z")
+  expect next_pass(at("2027-03-01T03:00:00Z")) == at("2027-03-02T03:00:00Z")
+  expect next_pass(at("2999-12-31T23:00:00Z")) == at("3000-01-01T03:00:00Z")
+}
+
+test "the pass drops a stale loss, at night and not before" with scenarios {
+  with_server(() => {
+    agent = add_agent(with_core_stack(), "edge1", "ams")
+    _ = probe(agent, 1300, "vanished")
+    skip_to("2027-03-02T20:00:00Z")
+    expect probe(agent, 1350, "arrived").text_at("path_status") == "inconsistent"
+
+    skip_to("2027-03-03T02:59:00Z")
+    admin = log_in("admin")
+    expect admin.get("/paths/1").json_at("inferred_mtu") == "null"
+    wait(1m)
+    path = admin.get("/paths/1")
+    expect path.text_at("status") == "healthy" and path.int_at("inferred_mtu") == 1400
+    expect path.json_at("is_stale") == "false"
+    expect admin.get("/paths/1/probes").int_at("items.size") == 2
+  })
+}
+
+test "a silent path goes stale and stays a black hole, even if passes were missed" with scenarios {
+  with_server(() => {
+    agent = add_agent(with_core_stack(), "edge1", "ams")
+    _ = probe(agent, 1300, "vanished")
+    skip_to("2027-03-02T04:00:00Z")
+    _ = probe(agent, 1200, "arrived")
+
+    // Only the arrival is under a day old.
+    skip_to("2027-03-03T03:00:00Z")
+    expect found(log_in("admin"), "status=black_hole&is_stale=false") == [1]
+
+    skip_to("2027-03-09T12:00:00Z")
+    admin = log_in("admin")
+    expect found(admin, "status=black_hole&is_stale=true") == [1]
+    expect admin.get("/paths/1").int_at("inferred_mtu") == 1200
+
+    _ = probe(agent, 1250, "arrived")
+    expect found(admin, "status=black_hole&is_stale=false") == [1]
+    expect found(admin, "is_stale=true").is_empty()
+  })
+}
+
+test "the pass changes nothing about paths whose probes are all fresh" with scenarios {
+  with_server(() => {
+    admin = with_core_stack()
+    agent = add_agent(admin, "edge1", "ams")
+
+    // Each target gets the same probes, in an order that gives it a different status.
+    for outcome in ["vanished", "arrived", "vanished"] {
+      _ = probe(agent, 1300, outcome, target: "a")
+    }
+
+    for outcome in ["vanished", "vanished", "arrived"] {
+      _ = probe(agent, 1300, outcome, target: "b")
+    }
+
+    for target in ["a", "b"] { _ = probe(agent, 1200, "arrived", target: target) }
+    before = admin.get("/paths")
+    expect before.text_at("items.0.status") == "black_hole"
+    expect before.text_at("items.1.status") == "inconsistent"
+
+    skip_to("2027-03-02T03:00:00Z")
+    expect log_in("admin").get("/paths").body == before.body
+  })
+}
+
+test "a probe that's logged during the pass still counts" with scenarios {
+  with_server(() => {
+    agent = add_agent(with_core_stack(), "edge1", "ams")
+    _ = probe(agent, 1200, "arrived")
+    kill()
+    wait(48h)
+    start([])
+    expect simulate(only: [], () => probe(agent, 1500, "bounced")).status() == 201
+    wait(10s)
+    path = log_in("admin").get("/paths/1")
+    expect path.int_at("evidence.smallest_bounced") == 1500 and path.json_at("is_stale") == "false"
+  })
+}
