@@ -21,6 +21,7 @@ import ./paths
 import ./probes
 import ./sessions
 import ./stacks
+import ./suspects
 import ./tunnel_types
 
 fn add_routes(edit router: http.Router<Text>) {
@@ -32,6 +33,7 @@ fn add_routes(edit router: http.Router<Text>) {
   paths.add_routes(edit router)
   probes.add_routes(edit router)
   router.background(nightly.run)
+  suspects.add_routes(edit router)
   router.health("/healthz", () => true)
 }
 

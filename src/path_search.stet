@@ -47,8 +47,9 @@ pub data Search is http.Query {
   sort: Text = "",
 }
 
-pub fn Search.query(self, engineer: Engineer) -> db_query.Query {
+pub fn Search.query(self, engineer: Engineer, take among: Filter) -> db_query.Query {
   conditions: List<Filter> = [
+    among,
     is_one_of("site", @site),
     is_one_of("stack", @stack),
     is_one_of("status", @status.map(status => copy status.name)),
