@@ -1,0 +1,103 @@
+#!/usr/bin/env python3
+"""Races agents against two copies of the built server, and sends it the largest inputs."""
+import csv
+import http.client
+import io
+import json
+import os
+import subprocess
+import time
+from concurrent.futures import ThreadPoolExecutor
+
+PORTS = [int(os.environ["PORT"]), int(os.environ["PORT"]) + 1]
+PASSWORD = "a password for this script"
+LARGEST = 2**63 - 1
+
+
+def call(status, method, path, token=None, body=None, copy=0):
+    connection = http.client.HTTPConnection("127.0.0.1", PORTS[copy], timeout=60)
+    headers = {"content-type": "application/json"}
+    if token:
+        headers["authorization"] = "Bearer " + token
+    connection.request(method, path, None if body is None else json.dumps(body), headers)
+    reply = connection.getresponse()
+    text = reply.read().decode("utf-8-sig")
+    connection.close()
+    assert reply.status == status, (method, path, reply.status, text)
+    return json.loads(text) if "json" in reply.getheader("content-type", "") else text
+
+
+def wait_until_up(copy):
+    for _ in range(600):
+        try:
+            return call(200, "GET", "/healthz", copy=copy)
+        except ConnectionError:
+            time.sleep(0.1)
+    raise TimeoutError("the server didn't start")
+
+
+def log_in():
+    return call(200, "POST", "/login", body={"name": "admin", "password": PASSWORD})["token"]
+
+
+def add_agent(admin, host, site):
+    agent = call(201, "POST", "/agents", admin, {"host": host, "site": site})
+    return call(201, "POST", f"/agents/{agent['id']}/keys", admin, {"password": PASSWORD})["key"]
+
+
+def every_racing_probe_counts(admin):
+    call(201, "POST", "/tunnel-types", admin, {"name": "gre", "overhead": 24})
+    call(201, "POST", "/stacks", admin, {"name": "core", "link_mtu": 1500, "layers": ["gre"]})
+    key = add_agent(admin, "edge1", "ams")
+
+    def send(size):
+        probe = {"stack": "core", "size": size, "outcome": "arrived" if size <= 1380 else "vanished"}
+        return call(201, "POST", "/probes", key, probe, copy=size % 2)["path_id"]
+
+    with ThreadPoolExecutor(32) as pool:
+        (path_id,) = set(pool.map(send, range(1000, 1500)))
+
+    path = call(200, "GET", f"/paths/{path_id}", admin)
+    assert (path["status"], path["inferred_mtu"]) == ("black_hole", 1380), path
+    assert path["evidence"]["smallest_vanished"] == 1381, path
+    assert len(call(200, "GET", f"/paths/{path_id}/probes", admin)["items"]) == 500
+
+
+def the_largest_inputs_work(admin):
+    name, text = "n" * 64, "\U0001f573" * 255
+    call(201, "POST", "/tunnel-types", admin, {"name": name, "overhead": 1})
+    stack = {"name": name, "link_mtu": LARGEST, "layers": [name] * 100}
+    call(400, "POST", "/stacks", admin, {**stack, "layers": [name] * 101})
+    assert call(201, "POST", "/stacks", admin, stack)["effective_mtu"] == LARGEST - 100
+    call(400, "PUT", f"/tunnel-types/{name}", admin, {"overhead": LARGEST})
+
+    key = add_agent(admin, text, text)
+    for size, outcome in [(LARGEST - 1, "arrived"), (LARGEST, "vanished")]:
+        probe = {"stack": name, "target": text, "size": size, "outcome": outcome}
+        call(201, "POST", "/probes", key, probe)
+    (row,) = csv.DictReader(io.StringIO(call(200, "GET", f"/suspects.csv?stack={name}", admin)))
+    assert (row["target"], row["inferred_mtu"]) == (text, str(LARGEST - 1)), row
+
+
+def an_ended_session_is_dead_on_both_copies(admin):
+    thief = log_in()
+    sessions = call(200, "GET", "/sessions", thief, copy=1)["items"]
+    (stolen,) = [session["id"] for session in sessions if session["is_current"]]
+    call(204, "DELETE", f"/sessions/{stolen}", admin)
+    for copy in (0, 1):
+        call(401, "DELETE", "/stacks/core", thief, copy=copy)
+
+
+settings = {**os.environ, "ADMIN_NAME": "admin", "ADMIN_PASSWORD": PASSWORD}
+servers = [subprocess.Popen([os.environ["PROGRAM"]], env={**settings, "PORT": str(port)}) for port in PORTS]
+try:
+    wait_until_up(0)
+    wait_until_up(1)
+    token = log_in()
+    every_racing_probe_counts(token)
+    the_largest_inputs_work(token)
+    an_ended_session_is_dead_on_both_copies(token)
+finally:
+    for server in servers:
+        server.terminate()
+        server.wait()
