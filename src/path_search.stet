@@ -37,10 +37,13 @@ pub fn all_paths(engineer: Engineer) -> sql.Rows<PathRow> {
     """
 }
 
+// A blank value would match nothing, and an empty sheet would look like good news.
+pub type Wanted = Text where not it.is_blank(), "can't be blank"
+
 // A path has to pass each of these that's given, by matching any one of its values.
 pub data Search is http.Query {
-  site: List<Text> = [],
-  stack: List<Text> = [],
+  site: List<Wanted> = [],
+  stack: List<Wanted> = [],
   status: List<Status> = [],
   is_stale: Bool? = none,
   filter: Text = "",
@@ -52,7 +55,7 @@ pub fn Search.query(self, engineer: Engineer, take among: Filter) -> db_query.Qu
     among,
     is_one_of("site", @site),
     is_one_of("stack", @stack),
-    is_one_of("status", @status.map(status => copy status.name)),
+    is_one_of("status", @status.map(status => Wanted(status.name))),
     if @is_stale is some(wanted) {
       filters.compare("is_stale", :equal, :bool(wanted))
     } else {
@@ -65,7 +68,7 @@ pub fn Search.query(self, engineer: Engineer, take among: Filter) -> db_query.Qu
   db_query.build("paths", :all_of(conditions), sort, name => table_for(engineer, name))
 }
 
-fn is_one_of(field: Str, values: [Text]) -> Filter {
+fn is_one_of(field: Str, values: [Wanted]) -> Filter {
   if values.is_empty() { return filters.everything() }
   :any_of(values.map(value => filters.compare(field, :equal, :text(value))))
 }

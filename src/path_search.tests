@@ -17,7 +17,10 @@ test "paths are filtered by site, stack and status, alone or together" {
     expect found(admin, "status=black_hole&stack=core&site=fra") == [4]
     expect found(admin, "status=healthy&status=nothing_arrived") == [1, 3]
     expect found(admin, "site={"ams' or '1'='1".percent_encode()}").is_empty()
-    expect admin.get("/paths?status=blackhole").status() == 400
+    for bad in ["status=blackhole", "status=", "site=", "stack="] {
+      expect admin.get("/paths?{bad}").status() == 400
+    }
+
     expect admin.get("/paths").json_at("items.1") == admin.get("/paths/2").body
   })
 }
