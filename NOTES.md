@@ -21,7 +21,26 @@
 3. A path's inferred MTU is at least the largest probe that arrived, and below the smallest that vanished.
 4. A path is called a black hole only if a larger probe vanished with no error, and a smaller one on
    that same path arrived.
-5. No probe is lost or counted twice, and an agent's silence never clears a black hole.
+5. A probe that was accepted counts toward its path, and is logged once even if it's sent again under
+   its idempotency key. An agent's silence never clears a black hole.
 6. Only an agent's own live key logs probes for it, and that key can do nothing else.
 7. Only a signed-in engineer sees or changes definitions and paths. A session that's been ended does
    nothing more, and nobody sees or ends someone else's.
+
+## Other rules
+- Changing a tunnel type's overhead changes every stack that takes it, and is refused if that would
+  leave any of them no room.
+- Probes still count after their stack is redefined, until a nightly pass drops them.
+- A tunnel type can't be removed while a stack uses it, nor a stack once a probe has crossed it.
+  Agents, paths and probes are never removed. To retire an agent, revoke its keys.
+- A probe's time is when the server logged it.
+- A tunnel type's or a stack's name has 1 to 64 ASCII letters, digits or `. _ -`, and starts with a letter
+  or a digit. A host, a site or a target has up to 255 characters. All are compared as they're spelled,
+  case included. A site has each host once.
+- A stack has up to 100 layers, and may have none. A request's body has up to 64 KiB.
+- A session ends after 12 idle hours, or 30 days in all. A new password ends all earlier ones.
+- An invitation lasts a week and works once. Whoever holds its code can use it, including the admin.
+- An engineer who forgets their password is removed and invited again. If the admin does, start the
+  server with a new `ADMIN_NAME`. No admin can be removed.
+- An agent's key works until it's revoked, even if the engineer who made it is removed. So after an
+  account is stolen, revoke the keys that list it as their `creator`.
