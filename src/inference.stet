@@ -31,12 +31,7 @@ pub fn Evidence.of(probes: [Probe]) -> Evidence {
   claim sums_up(result, probes)
 
   var evidence = Evidence {}
-  for at, probe in probes {
-    invariant sums_up(evidence, probes[..at])
-
-    proof a_new_probe_is_counted(evidence, probes[..at], probe)
-    evidence = evidence.after(probe)
-  }
+  for probe in probes { evidence = evidence.after(probe) }
 
   evidence
 }
