@@ -33,6 +33,8 @@
 - Probes still count after their stack is redefined, until a nightly pass drops them.
 - A tunnel type can't be removed while a stack uses it, nor a stack once a probe has crossed it.
   Agents, paths and probes are never removed. To retire an agent, revoke its keys.
+- A probe's idempotency key never expires on its path, and holds across all of its agent's keys. Another
+  probe under that key gets 409. A repeat's `path_status` may be the first reply's or the current one.
 - A probe's time is when the server logged it.
 - A tunnel type's or a stack's name has 1 to 64 ASCII letters, digits or `. _ -`, and starts with a letter
   or a digit. A host, a site or a target has up to 255 characters. All are compared as they're spelled,

@@ -102,5 +102,13 @@ pub Migrations is db.Schema {
         create index path_by_review_at on path (review_at, id) where review_at is not null
         """,
     ),
+    db.step("add_probe_key_hash", "alter table probe add column key_hash bytea").ignorable(),
+    db.step(
+      "index_probe_by_key",
+      """
+        create unique index concurrently if not exists probe_by_key on probe (path_id, key_hash)
+        where key_hash is not null
+        """,
+    ),
   ]
 }

@@ -1,19 +1,8 @@
 import keys { FakeKeys }
-import time
 import server/scenarios { kill, start, wait }
-import ./scenes { add_agent, found, log_in, probe, with_core_stack, with_server }
+import ./scenes { add_agent, at, found, log_in, probe, skip_to, with_core_stack, with_server }
 
 with Keys, KeyChecks = FakeKeys.with_keys([("DATABASE_URL", "".bytes)])
-
-fn at(text: Str) -> Moment { time.parse(text) else panic("not a time") }
-
-// Time passes quickest while the server is off.
-fn skip_to(text: Str) {
-  kill()
-  wait(at(text) - Clock.now())
-  start([])
-  wait(10s)
-}
 
 test "the next pass is at 03:00 UTC, and never now" {
   expect next_pass(at("2027-03-01T02:59:59.999Z")) == at("2027-03-01T03:00:00Z")

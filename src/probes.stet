@@ -1,6 +1,7 @@
 // Agents log their probes. Each is saved in one transaction with what it changes about its path.
 import error
 import json { Json }
+import sha256
 import sql { Row }
 import server/db { Tx }
 import server/http { Created, SignedIn }
@@ -30,11 +31,29 @@ data Findings is Row {
   review_at: Moment?,
 }
 
-fn log_probe(caller: SignedIn<Text>, edit tx: Tx, new: NewProbe) -> Created<Logged> {
+// The router also recognizes a repeat, but only for a day, and only if it has the same agent key.
+// So each probe keeps a hash of its idempotency key, which is unique on its path.
+data Headers is http.Header { idempotency_key: Text? = none }
+
+fn log_probe(
+  caller: SignedIn<Text>,
+  edit tx: Tx,
+  new: NewProbe,
+  headers: Headers,
+) -> Created<Logged> {
   agent = access.probe_agent(edit tx, caller)
   path = find_or_add_path(agent, edit tx, new.stack, new.target)
+  probe = Probe { size: new.size, outcome: new.outcome }
   logged_at = Clock.now()
-  evidence = path.evidence.after(Probe { size: new.size, outcome: new.outcome })
+  key_hash = headers.idempotency_key.map(key => copy sha256.sha256(key)[..])
+  added = tx.execute_one<Int>("""
+    insert into {agent.probes()} (path_id, size, outcome, logged_at, key_hash)
+    values ({path.id}, {probe.size}, {probe.outcome}, {logged_at}, {key_hash})
+    on conflict (path_id, key_hash) where key_hash is not null do nothing returning id
+    """)
+  id = added else return Created(already_logged(agent, edit tx, path, probe, key_hash))
+
+  evidence = path.evidence.after(probe)
   status = evidence.status()
   review_at = path.review_at else nightly.next_pass(logged_at)
   tx.save(agent.paths(), path, Findings {
@@ -45,11 +64,24 @@ fn log_probe(caller: SignedIn<Text>, edit tx: Tx, new: NewProbe) -> Created<Logg
     review_at,
   })
 
-  id = row.required(tx.execute_one<Int>("""
-    insert into {agent.probes()} (path_id, size, outcome, logged_at)
-    values ({path.id}, {new.size}, {new.outcome}, {logged_at}) returning id
-    """))
   Created(Logged { id, path_id: path.id, path_status: status })
+}
+
+// Fails with 409 if the key was another probe's, so the agent knows that this one isn't logged.
+fn already_logged(
+  agent: ProbeAgent,
+  edit tx: Tx,
+  path: Findings,
+  probe: Probe,
+  key_hash: List<u8>?,
+) -> Logged {
+  same = tx.one<Int>("""
+    select id from {agent.probes()}
+    where path_id = {path.id} and key_hash = {key_hash}
+      and size = {probe.size} and outcome = {probe.outcome}
+    """)
+  id = same else fail error.conflict("that key was used for another probe", code: "key_reused")
+  Logged { id, path_id: path.id, path_status: path.status }
 }
 
 // The path is locked, so that its probes' ids are in the order that they were counted.

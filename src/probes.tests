@@ -1,9 +1,9 @@
 import keys { FakeKeys }
 import tasks
-import server/scenarios { anonymous }
+import server/scenarios { TestClient, anonymous }
 import ./scenes {
-  add_agent, add_engineer, define, make_key, probe, register, with_core_stack, with_key,
-  with_server,
+  add_agent, add_engineer, define, log_in, make_key, probe, register, skip, with_core_stack,
+  with_key, with_server,
 }
 
 with scenarios
@@ -97,5 +97,65 @@ test "a probe that's sent again under its idempotency key counts once, even if a
     _ = simulate(only: [:lost_reply], () => probe(agent, 1200, "arrived"))
     id = probe(agent, 1200, "arrived").int_at("path_id")
     expect admin.get("/paths/{id}/probes").int_at("items.size") == 1
+  })
+}
+
+// Returns a client for each of a new agent's two keys. Both send the same idempotency key.
+fn with_two_keys(admin: TestClient) -> List<TestClient> {
+  id = register(admin, "edge1", "ams").int_at("id")
+  List.filled_by(2, i => {
+    with_key("key{i}", make_key(admin, id)).with_header("idempotency-key", "first")
+  })
+}
+
+test "a probe that's sent again is logged once, with any of its agent's keys and however late" {
+  with_server(() => {
+    admin = with_core_stack()
+    senders = with_two_keys(admin)
+    first = probe(senders[0], 1300, "vanished")
+    expect first.status() == 201 and probe(senders[1], 1300, "vanished").body == first.body
+
+    skip(30 * 24h)
+    before = log_in("admin").get("/paths/1").body
+    for sender in senders {
+      again = probe(sender, 1300, "vanished")
+      expect again.status() == 201 and again.body == first.body
+    }
+
+    later = log_in("admin")
+    expect later.get("/paths/1").body == before
+    expect later.get("/paths/1/probes").int_at("items.size") == 1
+  })
+}
+
+test "a probe that's sent with both of its agent's keys at once is logged once" {
+  with_server(() => {
+    admin = with_core_stack()
+    senders = with_two_keys(admin)
+    replies = simulate(only: [], () => tasks.map_index(2, i => probe(senders[i], 1300, "vanished")))
+    expect replies.all(reply => reply.status() == 201) and replies[0].body == replies[1].body
+    expect admin.get("/paths/{replies[0].int_at("path_id")}/probes").int_at("items.size") == 1
+  })
+}
+
+test "an idempotency key never makes a different probe look as if it was logged" {
+  with_server(() => {
+    admin = with_core_stack()
+    senders = with_two_keys(admin)
+    _ = probe(senders[0], 1300, "vanished")
+    for sender in senders {
+      for reply in [probe(sender, 1301, "vanished"), probe(sender, 1300, "arrived")] {
+        expect reply.status() == 409 and reply.text_at("code") == "key_reused"
+      }
+    }
+
+    // The same probe under a new key is a new one, and so is another agent's under the same key.
+    neighbor = add_agent(admin, "edge2", "ams")
+    for key in ["first", "second"] {
+      expect probe(neighbor.with_header("idempotency-key", key), 1300, "vanished").status() == 201
+    }
+
+    expect admin.get("/paths/1/probes").int_at("items.size") == 1
+    expect admin.get("/paths/2/probes").int_at("items.size") == 2
   })
 }

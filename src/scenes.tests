@@ -1,8 +1,9 @@
 // What the scenes share. A scene runs the real server beside an empty database, on a simulated
 // network and clock, which starts on 2027-03-01 just after 09:00 UTC.
 import json
+import time
 import server/db { Schema }
-import server/scenarios { Reply, TestClient, anonymous, as_user }
+import server/scenarios { Reply, TestClient, anonymous, as_user, kill, start, wait }
 import server/test_db
 import ./database
 import ./main
@@ -13,6 +14,18 @@ pub fn with_server(scene: fn()) {
   settings: [Str] = ["ADMIN_NAME=admin", "ADMIN_PASSWORD={password_of("admin")}"]
   test_db.run(main.main, database.Migrations.steps, settings: settings, scene)
 }
+
+pub fn at(text: Str) -> Moment { time.parse(text) else panic("not a time") }
+
+// Time passes quickest while the server is off. It then has 10 s to make any pass that's due.
+pub fn skip(duration: Duration) {
+  kill()
+  wait(duration)
+  start([])
+  wait(10s)
+}
+
+pub fn skip_to(text: Str) { skip(at(text) - Clock.now()) }
 
 pub fn try_log_in(name: Str, password: Str) -> Reply {
   anonymous().post("/login", json.object().put("name", name).put("password", password).finish())

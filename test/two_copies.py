@@ -14,11 +14,13 @@ PASSWORD = "a password for this script"
 LARGEST = 2**63 - 1
 
 
-def call(status, method, path, token=None, body=None, copy=0):
+def call(status, method, path, token=None, body=None, copy=0, idempotency_key=None):
     connection = http.client.HTTPConnection("127.0.0.1", PORTS[copy], timeout=60)
     headers = {"content-type": "application/json"}
     if token:
         headers["authorization"] = "Bearer " + token
+    if idempotency_key is not None:
+        headers["idempotency-key"] = idempotency_key
     connection.request(method, path, None if body is None else json.dumps(body), headers)
     reply = connection.getresponse()
     text = reply.read().decode("utf-8-sig")
@@ -63,6 +65,24 @@ def every_racing_probe_counts(admin):
     assert len(call(200, "GET", f"/paths/{path_id}/probes", admin)["items"]) == 500
 
 
+def racing_repeats_are_logged_once(admin):
+    agent = call(201, "POST", "/agents", admin, {"host": "edge2", "site": "ams"})["id"]
+    keys = [call(201, "POST", f"/agents/{agent}/keys", admin, {"password": PASSWORD})["key"] for _ in PORTS]
+    probe = {"stack": "core", "size": 1200, "outcome": "arrived"}
+
+    # Each probe goes to both copies at once, with a different one of the agent's keys.
+    def send(attempt):
+        number, copy = divmod(attempt, 2)
+        return call(201, "POST", "/probes", keys[copy], probe, copy, idempotency_key=str(number) * 4000)
+
+    with ThreadPoolExecutor(16) as pool:
+        replies = list(pool.map(send, range(200)))
+
+    assert replies[0::2] == replies[1::2]
+    call(400, "POST", "/probes", keys[0], probe, idempotency_key="")
+    assert len(call(200, "GET", f"/paths/{replies[0]['path_id']}/probes", admin)["items"]) == 100
+
+
 def the_largest_inputs_work(admin):
     name, text = "n" * 64, "\U0001f573" * 255
     call(201, "POST", "/tunnel-types", admin, {"name": name, "overhead": 1})
@@ -95,6 +115,7 @@ try:
     wait_until_up(1)
     token = log_in()
     every_racing_probe_counts(token)
+    racing_repeats_are_logged_once(token)
     the_largest_inputs_work(token)
     an_ended_session_is_dead_on_both_copies(token)
 finally:
