@@ -1,6 +1,6 @@
 import keys { FakeKeys }
 import server/scenarios { TestClient, anonymous }
-import ./scenes { add_agent, probe, with_core_stack, with_four_paths, with_server }
+import ./scenes { add_agent, log_in, probe, skip_to, with_core_stack, with_four_paths, with_server }
 
 with scenarios
 with Keys, KeyChecks = FakeKeys.with_keys([("DATABASE_URL", "".bytes)])
@@ -25,6 +25,34 @@ test "the sheet has the suspect paths, black holes first" {
       "4|fra|edge2|lhr|core|black_hole|1400|1200|1200||1350",
       "3|fra|edge2||core|nothing_arrived|1400|||1200|",
     ]
+  })
+}
+
+test "each column has what its heading says, for a stale path and a fresh one" {
+  with_server(() => {
+    agent = add_agent(with_core_stack(), "edge1", "ams")
+
+    // No two columns of the stale path are alike, and its stack's MTU isn't its inferred one.
+    for size in [1100, 1200] { _ = probe(agent, size, "arrived", target: "fra") }
+    _ = probe(agent, 1390, "bounced", target: "fra")
+    for size in [1300, 1350] { _ = probe(agent, size, "vanished", target: "fra") }
+    skip_to("2027-03-03T03:00:00Z")
+
+    // The fresh path's inferred MTU isn't its largest arrival.
+    _ = probe(agent, 1250, "arrived", target: "lhr")
+    _ = probe(agent, 1450, "vanished", target: "lhr")
+
+    admin = log_in("admin")
+    times = [1, 2].map(id => admin.get("/paths/{id}").text_at("last_probe_at"))
+    expect times[0].starts_with("2027-03-01T09:") and times[1].starts_with("2027-03-03T03:")
+    expect csv.rows(admin.get("/suspects.csv").body, ',').map(row => row.join("|")) == [
+      "path_id|site|host|target|stack|status|stack_mtu|inferred_mtu|"
+        + "largest_arrived|smallest_bounced|smallest_vanished|last_probe_at|is_stale",
+      "1|ams|edge1|fra|core|black_hole|1400|1200|1200|1390|1300|{times[0]}|true",
+      "2|ams|edge1|lhr|core|black_hole|1400|1400|1250||1450|{times[1]}|false",
+    ]
+    expect exported_ids(admin, "is_stale=true") == ["1"]
+    expect exported_ids(admin, "is_stale=false") == ["2"]
   })
 }
 

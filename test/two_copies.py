@@ -99,6 +99,20 @@ def the_largest_inputs_work(admin):
     assert (row["target"], row["inferred_mtu"]) == (text, str(LARGEST - 1)), row
 
 
+def a_long_sheet_has_every_suspect(admin):
+    key = add_agent(admin, "edge3", "lhr")
+    targets = [f"t{number:04}" for number in range(2500)]
+
+    def send(target):
+        call(201, "POST", "/probes", key, {"stack": "core", "target": target, "size": 1200, "outcome": "vanished"})
+
+    with ThreadPoolExecutor(4) as pool:
+        list(pool.map(send, targets))
+
+    sheet = csv.DictReader(io.StringIO(call(200, "GET", "/suspects.csv?site=lhr", admin)))
+    assert [row["target"] for row in sheet] == targets
+
+
 def an_ended_session_is_dead_on_both_copies(admin):
     thief = log_in()
     sessions = call(200, "GET", "/sessions", thief, copy=1)["items"]
@@ -117,6 +131,7 @@ try:
     every_racing_probe_counts(token)
     racing_repeats_are_logged_once(token)
     the_largest_inputs_work(token)
+    a_long_sheet_has_every_suspect(token)
     an_ended_session_is_dead_on_both_copies(token)
 finally:
     for server in servers:
