@@ -28,6 +28,45 @@ test "the pass drops a stale loss, at night and not before" with scenarios {
   })
 }
 
+test "the pass counts the 24 hours up to a path's last probe, to the second" with scenarios {
+  with_server(() => {
+    agent = add_agent(with_core_stack(), "edge1", "ams")
+    skip_to("2027-03-01T12:00:00Z")
+    _ = probe(agent, 1300, "vanished")
+    wait(2s)
+    _ = probe(agent, 1350, "vanished")
+    skip_to("2027-03-02T12:00:01Z")
+    _ = probe(agent, 1200, "arrived")
+
+    // However late the pass is, it drops the first loss and keeps the second.
+    skip_to(each("2027-03-03T03:00:00Z", "2027-04-01T03:00:00Z"))
+    path = log_in("admin").get("/paths/1")
+    expect path.int_at("evidence.smallest_vanished") == 1350
+    expect path.text_at("status") == "black_hole"
+  })
+}
+
+test "a path goes stale once its last probe is over 24 hours old at a pass" with scenarios {
+  with_server(() => {
+    agent = add_agent(with_core_stack(), "edge1", "ams")
+    skip_to("2027-03-02T02:59:45Z")
+    _ = probe(agent, 1200, "arrived", target: "before")
+    wait(10s)
+    _ = probe(agent, 1200, "arrived", target: "after")
+
+    skip_to("2027-03-03T02:59:00Z")
+    expect found(log_in("admin"), "is_stale=true").is_empty()
+    wait(1m)
+    expect found(log_in("admin"), "is_stale=true") == [1]
+
+    // The other is stale seconds later, but isn't marked until the next pass.
+    skip_to("2027-03-04T02:59:00Z")
+    expect found(log_in("admin"), "is_stale=true") == [1]
+    wait(1m)
+    expect found(log_in("admin"), "is_stale=true") == [1, 2]
+  })
+}
+
 test "a silent path goes stale and stays a black hole, even if passes were missed" with scenarios {
   with_server(() => {
     agent = add_agent(with_core_stack(), "edge1", "ams")

@@ -1,0 +1,156 @@
+// Runs histories of several paths and days on the server and on a plain model, and compares what an
+// engineer sees. The model is written from README.md, and mustn't call the server's own code.
+import csv
+import keys { FakeKeys }
+import random
+import server/scenarios { TestClient }
+import ./scenes { add_agent, at, define, log_in, probe, skip, with_core_stack, with_server }
+
+with scenarios
+with Keys, KeyChecks = FakeKeys.with_keys([("DATABASE_URL", "".bytes)])
+
+// Each differs from the first in one of the three things that make a path.
+table Route    | agent: Int | stack: Str | target: Str | stack_mtu: Int {
+  first        | 0          | "core"     | ""          | 1400
+  other_agent  | 1          | "core"     | ""          | 1400
+  other_stack  | 0          | "backup"   | ""          | 1399
+  other_target | 0          | "core"     | "fra"       | 1400
+}
+
+type Fate = arrived | bounced | vanished
+type NearMtu = Int where 1398 <= it <= 1402
+type Hours = Int where 0 <= it <= 30
+
+// A probe, and how long it is until the next one.
+data Step { route: Route, size: NearMtu, fate: Fate, pause: Hours }
+type History = List<Step> where 1 <= it.size <= 10
+
+// ## The model
+
+data ModelProbe { id: Int, size: Int, fate: Fate, time: Moment, counts: Bool = true }
+data ModelPath { id: Int, probes: List<ModelProbe> = [], is_stale: Bool = false }
+
+fn ModelPath.make_pass(edit self, now: Moment) {
+  last = @probes[@probes.size - 1].time
+  for edit each in @probes { each.counts = last - each.time <= 24h }
+  @is_stale = now - last > 24h
+}
+
+fn ModelPath.counted(self, fate: Fate) -> List<ModelProbe> {
+  @probes.filter(each => each.counts and each.fate == fate)
+}
+
+fn ModelPath.sizes(self, fate: Fate) -> List<Int> { @counted(fate).map(each => each.size) }
+
+// The sizes that vanished, with none as large arriving since.
+fn ModelPath.missing(self) -> List<Int> {
+  (vanished, arrived) = (@counted(:vanished), @counted(:arrived))
+  vanished
+    .filter(lost => not arrived.any(later => later.id > lost.id and later.size >= lost.size))
+    .map(lost => lost.size)
+}
+
+fn ModelPath.status(self) -> Str {
+  (arrived, failed) = (@sizes(:arrived), @sizes(:bounced) + @sizes(:vanished))
+  if arrived.is_empty() { return "nothing_arrived" }
+  if @missing().any(lost => arrived.any(size => size < lost)) { return "black_hole" }
+  if failed.any(lost => arrived.any(size => size >= lost)) { "inconsistent" } else { "healthy" }
+}
+
+fn ModelPath.inferred_mtu(self, stack_mtu: Int) -> Int? {
+  largest = try @sizes(:arrived).max()
+  if @sizes(:vanished).any(lost => lost <= largest) { return none }
+  failed = @sizes(:bounced) + @sizes(:vanished)
+  if largest <= stack_mtu and failed.all(lost => lost > stack_mtu) { stack_mtu } else { largest }
+}
+
+fn passes_until(time: Moment) -> Int { (time - at("2027-03-01T03:00:00Z")).seconds() / 86_400 }
+
+// ## Comparing them
+
+fn ModelPath.evidence_json(self) -> Text {
+  sizes: List<(Str, Int?)> = [
+    ("smallest_arrived", @sizes(:arrived).min()),
+    ("largest_arrived", @sizes(:arrived).max()),
+    ("smallest_bounced", @sizes(:bounced).min()),
+    ("smallest_vanished", @sizes(:vanished).min()),
+    ("largest_missing", @missing().max()),
+  ]
+  "\{{sizes.filter_map(((name, size)) => "\"{name}\":{try size}").join(",")}}"
+}
+
+fn expect_the_same(engineer: TestClient, model: Map<Route, ModelPath>) {
+  listed = engineer.get("/paths")
+  expect listed.int_at("items.size") == model.size
+  var suspects = List<Text>()
+  for route, path in model {
+    item = "items.{path.id - 1}"
+    mtu = path.inferred_mtu(route.stack_mtu).map(size => "{size}") else "null"
+    expect listed.json_at("{item}.evidence") == path.evidence_json()
+    expect listed.text_at("{item}.status") == path.status()
+    expect listed.json_at("{item}.inferred_mtu") == mtu
+    expect listed.json_at("{item}.is_stale") == "{path.is_stale}"
+    if path.status() != "healthy" { suspects.push("{path.id} {path.status()} {path.is_stale}") }
+  }
+
+  sheet = csv.rows(engineer.get("/suspects.csv?sort=id").body, ',')
+  expect sheet[1..].map(row => "{row[0]} {row[5]} {row[12]}") == suspects
+}
+
+// Returns the model as it ends up.
+fn play(history: [Step]) -> Map<Route, ModelPath> {
+  var engineer = with_core_stack()
+  _ = define(engineer, "backup", 1399, [])
+  agents = [add_agent(engineer, "edge1", "ams"), add_agent(engineer, "edge2", "ams")]
+  var model = Map<Route, ModelPath>()
+  for index, step in history {
+    (route, time) = (step.route, Clock.now())
+    reply = probe(agents[route.agent], step.size, step.fate.name, route.stack, route.target)
+    new_id = model.size + 1
+    edit path = model.get_or_insert(route, ModelPath { id: new_id })
+    path.probes.push(ModelProbe { id: index + 1, size: step.size, fate: step.fate, time })
+    path.is_stale = false
+    expect reply.int_at("path_id") == path.id and reply.text_at("path_status") == path.status()
+
+    if step.pause > 0 {
+      skip(step.pause * 1h)
+      engineer = log_in("admin")
+      if passes_until(Clock.now()) > passes_until(time) {
+        for _, edit each in model { each.make_pass(Clock.now()) }
+      }
+    }
+
+    expect_the_same(engineer, model)
+  }
+
+  // A probe that no longer counts is still listed.
+  for _, path in model {
+    page = engineer.get("/paths/{path.id}/probes")
+    ids = List.filled_by(Size(page.int_at("items.size")), i => page.int_at("items.{i}.id"))
+    expect ids == path.probes.reversed().map(each => each.id)
+  }
+
+  model
+}
+
+test "the server agrees with a plain model, over several paths and days" (history: History) {
+  set_time_limit(5m)
+  with_server(() => { _ = play(history) })
+}
+
+// Generated histories are short, so they seldom have many probes on both sides of the 24 hours.
+test "the server agrees with the model over two busy weeks" {
+  set_time_limit(5m)
+  var rng = random.new(1)
+  pauses: [Hours] = [0, 0, 0, 0, 1, 2, 3, 5]
+  history = List.filled_by(160, i => Step {
+    route: Route.all[rng.below(4)],
+    size: 1398 + rng.below(5),
+    fate: Fate.all[rng.below(3)],
+    pause: if i % 40 == 39 { 30 } else { pauses[rng.below(8)] },
+  })
+
+  with_server(() => {
+    expect play(history).all((_, path) => path.probes.any(each => not each.counts))
+  })
+}
