@@ -110,5 +110,19 @@ pub Migrations is db.Schema {
         where key_hash is not null
         """,
     ),
+    db.step(
+      "add_status_follows_evidence",
+      """
+        alter table path add constraint status_follows_evidence check (status = case
+          when smallest_arrived is null then 'nothing_arrived'
+          when largest_missing > smallest_arrived then 'black_hole'
+          when least(smallest_bounced, smallest_vanished) <= largest_arrived then 'inconsistent'
+          else 'healthy' end) not valid
+        """,
+    ).ignorable(),
+    db.step(
+      "validate_status_follows_evidence",
+      "alter table path validate constraint status_follows_evidence",
+    ).ignorable(),
   ]
 }
