@@ -1,4 +1,5 @@
 // The tables, and the rules that the database keeps about their rows.
+import sql
 import server/api_keys_sql
 import server/db
 import server/db_rules
@@ -124,5 +125,83 @@ pub Migrations is db.Schema {
       "validate_status_follows_evidence",
       "alter table path validate constraint status_follows_evidence",
     ).ignorable(),
+    db_rules.on_update("probe_never_changes", "probe", "false").ignorable(),
+    db_rules.on_delete("probe_is_never_removed", "probe", "false").ignorable(),
+    db.step("check_probe_is_counted", probe_is_counted).ignorable(),
+    db.step("check_evidence_follows_probes", evidence_follows_probes).ignorable(),
   ]
 }
+
+// ## Keeping a path's evidence equal to that of its probes
+// These check each change, so that a new probe costs the same however many came before it. They're
+// plain triggers, because as db_rules they halved the rate of probes. The lock on the path's row
+// already makes its writers take turns.
+
+// By the commit, a new probe has to be its path's last, and to be covered by the evidence.
+const probe_is_counted: Sql = """
+  create function probe_is_counted() returns trigger language plpgsql as $$
+  begin
+    perform from path
+    where id = new.path_id and last_probe_at = new.logged_at and review_at is not null
+      and case new.outcome
+        when 'arrived' then new.size between smallest_arrived and largest_arrived
+          and (largest_missing is null or largest_missing > new.size)
+        when 'bounced' then new.size >= smallest_bounced
+        else new.size between smallest_vanished and largest_missing end;
+    if not found then
+      raise 'probe % is not counted toward its path', new.id;
+    end if;
+    return null;
+  end $$;
+  create constraint trigger probe_is_counted after insert on probe
+  deferrable initially deferred for each row execute function probe_is_counted()
+  """
+
+// A path starts with no evidence. An update that clears or puts off its review is a nightly pass,
+// and has to count exactly the 24 hours up to the last probe. Any other adds that probe to what was
+// there, which changes nothing if it's been counted already.
+const evidence_follows_probes: Sql = """
+  create function evidence_follows_probes() returns trigger language plpgsql as $$
+  declare
+    expected bigint[];
+  begin
+    if tg_op = 'INSERT' then
+      expected = array[null, null, null, null, null];
+    elsif old.review_at < coalesce(new.review_at, 'infinity') then
+      select array[
+        min(size) filter (where outcome = 'arrived'),
+        max(size) filter (where outcome = 'arrived'),
+        min(size) filter (where outcome = 'bounced'),
+        min(size) filter (where outcome = 'vanished'),
+        max(size) filter (where outcome = 'vanished' and size > largest_arrived_since)]
+      into expected
+      from (
+        select size, outcome,
+          max(case outcome when 'arrived' then size else 0 end) over (order by id desc)
+            as largest_arrived_since
+        from probe
+        where path_id = new.id and logged_at >= new.last_probe_at - interval '24 hours') counted
+      having new.last_probe_at = old.last_probe_at;
+    else
+      select array[
+        least(old.smallest_arrived, case outcome when 'arrived' then size end),
+        greatest(old.largest_arrived, case outcome when 'arrived' then size end),
+        least(old.smallest_bounced, case outcome when 'bounced' then size end),
+        least(old.smallest_vanished, case outcome when 'vanished' then size end),
+        case
+          when outcome = 'vanished' then greatest(old.largest_missing, size)
+          when outcome = 'bounced' or size < old.largest_missing then old.largest_missing end]
+      into expected
+      from (select * from probe where path_id = new.id order by id desc limit 1) latest
+      where logged_at = new.last_probe_at;
+    end if;
+
+    if expected is distinct from array[new.smallest_arrived, new.largest_arrived,
+        new.smallest_bounced, new.smallest_vanished, new.largest_missing] then
+      raise 'the evidence of path % does not follow from its probes', new.id;
+    end if;
+    return null;
+  end $$;
+  create constraint trigger evidence_follows_probes after insert or update on path
+  deferrable initially deferred for each row execute function evidence_follows_probes()
+  """

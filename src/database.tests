@@ -1,10 +1,15 @@
 // No route should be able to break the database's rules, so these send it statements of their own.
 import keys { FakeKeys }
-import server/db { Db }
+import sql
+import server/db { Db, Tx }
 import server/scenarios
 import server/test_db
 import ./inference { Status }
-import ./scenes { add_agent, probe, with_core_stack, with_server }
+import ./main
+import ./scenes {
+  add_agent, first_admin, found, log_in, make_key, probe, skip_to, with_core_stack, with_key,
+  with_server,
+}
 
 with scenarios
 with Keys, KeyChecks = FakeKeys.with_keys([("DATABASE_URL", "".bytes)])
@@ -28,5 +33,146 @@ test "the database refuses any status but the one that a path's evidence gives" 
         }
       }
     }
+  })
+}
+
+// Path 1 is a black hole, whose first probe is 25 hours before its last. Its pass is yet to come.
+fn with_a_black_hole(scene: fn()) {
+  with_server(() => {
+    agent = add_agent(with_core_stack(), "edge1", "ams")
+    _ = probe(agent, 1250, "vanished")
+    skip_to("2027-03-02T10:00:00Z")
+    for size in [1100, 1200] { _ = probe(agent, size, "arrived") }
+    _ = probe(agent, 1300, "vanished")
+    _ = probe(agent, 1500, "bounced")
+    _ = probe(agent, 1000, "arrived", target: "another path")
+    scene()
+  })
+}
+
+// Runs one transaction, and returns whether the database let it commit.
+fn commits(statements: [sql.Statement]) -> Bool {
+  with db.Pool = db.new_pool(), Db = test_db.of_scene() {
+    db.transaction(tx => {
+      for statement in statements { tx.execute(statement) }
+    }) catch _ {
+      return false
+    }
+  }
+
+  true
+}
+
+test "the database refuses evidence that a path's probes don't give" {
+  with_a_black_hole(() => {
+    expect not commits([
+      """
+        update path set status = 'healthy', smallest_vanished = null, largest_missing = null
+        where id = 1
+        """,
+    ])
+    expect not commits(["update path set smallest_arrived = 1000 where id = 1"])
+    expect not commits(["update path set largest_arrived = 1201 where id = 1"])
+    expect not commits(["update path set smallest_bounced = 1499 where id = 1"])
+    expect not commits(["update path set smallest_vanished = 1300 where id = 1"])
+    expect not commits(["update path set largest_missing = 1250 where id = 1"])
+    expect not commits(["update path set last_probe_at = now() where id = 1"])
+    expect not commits([
+      """
+        insert into path (agent_id, stack, target, smallest_arrived, status, last_probe_at)
+        values (1, 'core', 'never probed', 1200, 'healthy', now())
+        """,
+    ])
+
+    // An operator may bring a pass forward.
+    expect commits(["update path set review_at = review_at - interval '1 hour'"])
+  })
+}
+
+test "the database refuses a pass that counts more or less than 24 hours" {
+  with_a_black_hole(() => {
+    is_stale = each(true, false)
+    review_at = if is_stale { none } else { some(Clock.now() + 48h) }
+    for (smallest_vanished, is_right) in [(1250, false), (1301, false), (1300, true)] {
+      expect is_right == commits([
+        """
+          update path set smallest_vanished = {smallest_vanished}, review_at = {review_at}
+          where id = 1
+          """,
+      ])
+    }
+
+    // Nor can a pass start the 24 hours later, as if it went back from now.
+    expect not commits([
+      """
+        update path set last_probe_at = last_probe_at + interval '1 hour', review_at = null
+        where id = 2
+        """,
+    ])
+  })
+}
+
+// Saves probes on path 1, and changes only its time and its largest arrival.
+fn can_log(probes: [(Int, Str)], largest_arrived: Int = 1200) -> Bool {
+  (now, sizes, outcomes) =
+    (Clock.now(), probes.map(each => each.0), probes.map(each => Text(each.1)))
+  commits([
+    """
+      insert into probe (path_id, size, outcome, logged_at)
+      select 1, unnest({sizes}::bigint[]), unnest({outcomes}::text[]), {now}
+      """,
+    "update path set last_probe_at = {now}, largest_arrived = {largest_arrived} where id = 1",
+  ])
+}
+
+test "the database refuses a probe that isn't counted toward its path" {
+  with_a_black_hole(() => {
+    expect not commits([
+      "insert into probe (path_id, size, outcome, logged_at) values (1, 1150, 'arrived', now())",
+    ])
+    uncounted: [(Int, Str)] = [
+      (1099, "arrived"),
+      (1201, "arrived"),
+      (1499, "bounced"),
+      (1249, "vanished"),
+      (1301, "vanished"),
+    ]
+    for each_probe in uncounted {
+      expect not can_log([each_probe])
+
+      // It can't hide behind a later one that changes nothing, either.
+      expect not can_log([each_probe, (1150, "arrived")])
+    }
+
+    expect can_log([(1201, "arrived")], largest_arrived: 1201)
+  })
+}
+
+test "the database never changes or removes a probe" {
+  with_a_black_hole(() => {
+    expect not commits(["update probe set outcome = 'arrived' where id = 4"])
+    expect not commits(["delete from probe where id = 4"])
+  })
+}
+
+test "the rules are added to a database that's in use, whose paths then carry on" {
+  inserts: [Sql] = [
+    "insert into stack values ('core', 1400, 1400)",
+    "insert into agent (host, site) values ('edge1', 'ams')",
+    """
+      insert into path (agent_id, stack, target, smallest_vanished, largest_missing, status,
+        last_probe_at, review_at)
+      values (1, 'core', '', 1300, 1300, 'nothing_arrived', now(), '2027-03-02T03:00:00Z')
+      """,
+    """
+      insert into probe (path_id, size, outcome, logged_at)
+      select 1, 1300, 'vanished', last_probe_at from path
+      """,
+  ]
+  test_db.run(main.main, Migrations.steps[..13], settings: first_admin, inserts: inserts, () => {
+    agent = with_key("edge1", make_key(log_in("admin"), 1))
+    expect probe(agent, 1200, "arrived").text_at("path_status") == "black_hole"
+    skip_to("2027-03-03T03:00:00Z")
+    expect found(log_in("admin"), "status=black_hole&is_stale=true") == [1]
   })
 }

@@ -10,9 +10,10 @@ import ./main
 
 pub fn password_of(name: Str) -> Text { "{name} has a long password" }
 
+pub const first_admin: [Str] = ["ADMIN_NAME=admin", "ADMIN_PASSWORD=admin has a long password"]
+
 pub fn with_server(scene: fn()) {
-  settings: [Str] = ["ADMIN_NAME=admin", "ADMIN_PASSWORD={password_of("admin")}"]
-  test_db.run(main.main, database.Migrations.steps, settings: settings, scene)
+  test_db.run(main.main, database.Migrations.steps, settings: first_admin, scene)
 }
 
 pub fn at(text: Str) -> Moment { time.parse(text) else panic("not a time") }
