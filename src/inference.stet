@@ -127,6 +127,18 @@ pub proof fn a_new_probe_is_counted(evidence: Evidence, probes: [Probe], probe: 
   claim sums_up(evidence.after(probe), probes + [probe])
 }
 
+// Why the nightly pass needs only the last probe of each size and outcome.
+pub proof fn only_the_last_repeat_matters(
+  evidence: Evidence,
+  probes: [Probe],
+  at: Int,
+  later: Int,
+) {
+  require 0 <= at < later < probes.size and probes[at] == probes[later]
+  require sums_up(evidence, probes[..at] + probes[at + 1..])
+  claim sums_up(evidence, probes)
+}
+
 pub proof fn the_mtu_fits_the_probes(evidence: Evidence, probes: [Probe], stack_mtu: PacketSize) {
   require sums_up(evidence, probes)
   claim if evidence.inferred_mtu(stack_mtu) is some(mtu) { fits(mtu, probes) }
@@ -146,6 +158,22 @@ pub proof fn the_mtu_fits_the_probes(evidence: Evidence, probes: [Probe], stack_
         if probe.outcome != :arrived { probe.size > mtu }
       })
   }
+}
+
+pub proof fn the_mtu_is_as_documented(evidence: Evidence, probes: [Probe], stack_mtu: PacketSize) {
+  require sums_up(evidence, probes)
+
+  spec mtu = evidence.inferred_mtu(stack_mtu)
+  spec agrees = every probe in probes { (probe.outcome == :arrived) == (probe.size <= stack_mtu) }
+  claim if not has_arrival(probes) { mtu is none }
+
+  // A path isn't given less than its stack's MTU unless a probe says so.
+  claim if has_arrival(probes) and agrees { mtu == some(stack_mtu) }
+  claim if mtu is not none and not agrees { is_largest_arrived(mtu, probes) }
+}
+
+spec fn has_arrival(probes: [Probe]) -> Bool {
+  any probe in probes { probe.outcome == :arrived }
 }
 
 spec fn fits(mtu: Int, probes: [Probe]) -> Bool {
@@ -176,4 +204,26 @@ pub proof fn black_holes_are_real(evidence: Evidence, probes: [Probe]) {
 
 spec fn has_smaller_arrival(lost: Probe, probes: [Probe]) -> Bool {
   any probe in probes { probe.outcome == :arrived and probe.size < lost.size }
+}
+
+// With the black hole's rule above, this leaves each path just one status.
+pub proof fn the_other_statuses_are_as_documented(evidence: Evidence, probes: [Probe]) {
+  require sums_up(evidence, probes)
+
+  spec status = evidence.status()
+  claim (status == :nothing_arrived) == not has_arrival(probes)
+  claim (status == :inconsistent)
+    == (status != :black_hole and any failed in probes {
+      failed.outcome != :arrived and has_arrival_as_large(failed, probes)
+    })
+
+  claim (status == :healthy)
+    == (has_arrival(probes) and every probe in probes {
+      probe.outcome == :arrived
+        or (probe.outcome == :bounced and not has_arrival_as_large(probe, probes))
+    })
+}
+
+spec fn has_arrival_as_large(failed: Probe, probes: [Probe]) -> Bool {
+  any probe in probes { probe.outcome == :arrived and probe.size >= failed.size }
 }

@@ -13,6 +13,14 @@ const stale_after = 24h
 const time_of_day = 3h  // UTC
 
 pub fn next_pass(now: Moment) -> Moment {
+  // No night is skipped, and a path that's just been reviewed isn't due again at once. A Moment
+  // stops about 18,000 years from 1970, so this keeps within 15,000.
+  spec is_in_range = now.seconds().abs() < 15_000 * 365 * 86_400
+  claim if is_in_range { now < result <= now + 24h }
+  claim if is_in_range {
+    result.micros().floor_mod(86_400_000_000) == 3 * 3_600_000_000
+  }
+
   since_last_pass = (now.seconds() - time_of_day.seconds()).floor_mod(24h.seconds())
   Moment.from_seconds(now.seconds() - since_last_pass) + 24h
 }
