@@ -25,6 +25,14 @@ import ./suspects
 import ./tunnel_types
 
 fn add_routes(edit router: http.Router<Text>) {
+  // A stranger can only sign in, take up an invitation or see that the server is up.
+  claim before http.Router.adds(_, route, _) {
+    route.entry is :credential | :staff
+      or route.text == "POST /login"
+      or route.text == "POST /join"
+      or route.text == "GET /healthz"
+  }
+
   tunnel_types.add_routes(edit router)
   engineers.add_routes(edit router)
   sessions.add_routes(edit router)

@@ -1,12 +1,12 @@
 // Tests of the whole server. Each feature's own are beside its module.
 import keys { FakeKeys }
 import server/access_test { Customer }
-import server/scenarios { kill, start, wait }
+import server/scenarios { TestClient, as_user, kill, start, wait }
 import server/test_db
 import ./inference { Outcome }
 import ./scenes {
-  add_agent, add_engineer, declare, define, log_in, make_key, probe, register, with_core_stack,
-  with_key, with_server,
+  add_agent, add_engineer, current_session, declare, define, invite, log_in, make_key, password_of,
+  probe, register, try_join, try_log_in, with_core_stack, with_key, with_server,
 }
 
 with scenarios
@@ -28,8 +28,26 @@ fn set_up_team(name: Str) -> Customer {
     people: [engineer, agent],
     staff: [admin],
     staff_only: ["/engineers/*"],
-    refused: [(agent, "/* except /probes /login /join /healthz"), (engineer, "/probes")],
+    refused: [(agent, "/* except /probes /login /join /healthz"), (engineer, "/probes")]
+      + shut_out(admin, engineer).map(client => (client, "/* except /login /join /healthz")),
   }
+}
+
+// Returns a session that its engineer ended, a removed engineer's session, and a revoked key.
+fn shut_out(admin: TestClient, engineer: TestClient) -> List<TestClient> {
+  name = engineer.name
+  ended = as_user("{name}-thief").with_login(try_log_in(name, password_of(name)))
+  expect engineer.delete("/sessions/{current_session(ended)}").status() == 204
+
+  invited = invite(admin, "{name}-leaver")
+  _ = try_join("{name}-leaver", invited.text_at("code"))
+  removed = log_in("{name}-leaver")
+  expect admin.delete("/engineers/{invited.text_at("id")}").status() == 204
+
+  agent_id = register(engineer, "{name}-retired", name).int_at("id")
+  made = make_key(engineer, agent_id)
+  expect engineer.delete("/agents/{agent_id}/keys/{made.text_at("id")}").status() == 204
+  [ended, removed, with_key("{name}-retired", made)]
 }
 
 // This finds each route by itself, including any that are added later. Engineers share everything,

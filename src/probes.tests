@@ -69,6 +69,27 @@ test "only a live key logs probes, and it outlasts the engineer who made it" {
   })
 }
 
+test "a probe that races its key's revocation is logged before it, or not at all" {
+  with_server(() => {
+    admin = with_core_stack()
+    made = make_key(admin, register(admin, "edge1", "ams").int_at("id"))
+    agent = with_key("edge1", made)
+    _ = probe(agent, 1200, "arrived")
+    (status, when_revoked) = simulate(only: [], () => {
+      results = tasks.map_index(2, i => {
+        if i == 0 { return probe(agent, 1300, "vanished").status() }
+        expect admin.delete("/agents/1/keys/{made.text_at("id")}").status() == 204
+        admin.get("/paths/1/probes").int_at("items.size")
+      })
+
+      (results[0], results[1])
+    })
+
+    in_the_end = admin.get("/paths/1/probes").int_at("items.size")
+    expect (status, when_revoked, in_the_end) is (201, 2, 2) | (401, 1, 1)
+  })
+}
+
 test "probes that are logged at once on a new path all count" {
   with_server(() => {
     admin = with_core_stack()

@@ -36,6 +36,16 @@ pub fn log_in(name: Str) -> TestClient {
   as_user(name).with_login(try_log_in(name, password_of(name)))
 }
 
+// Returns the id of the session that this client is using.
+pub fn current_session(engineer: TestClient) -> Text {
+  listed = engineer.get("/sessions")
+  for i in 0..listed.int_at("items.size") {
+    if listed.json_at("items.{i}.is_current") == "true" { return listed.text_at("items.{i}.id") }
+  }
+
+  panic("a signed-in client always has a current session")
+}
+
 pub fn declare(engineer: TestClient, name: Str, overhead: Int) -> Reply {
   engineer.post("/tunnel-types", json.object().put("name", name).put("overhead", overhead).finish())
 }

@@ -1,6 +1,10 @@
 import keys { FakeKeys }
 import server/scenarios { anonymous, as_user, kill, start, wait }
-import ./scenes { add_engineer, declare, log_in, try_log_in, with_server }
+import server/two_worlds
+import ./scenes {
+  add_agent, add_engineer, current_session, declare, password_of, probe, with_core_stack, log_in,
+  try_log_in, with_server,
+}
 
 with scenarios
 with Keys, KeyChecks = FakeKeys.with_keys([("DATABASE_URL", "".bytes)])
@@ -36,6 +40,18 @@ test "nobody sees or ends someone else's session, not even the admin" {
     expect admin.delete("/sessions/{id}").status() == 404
     expect ann.delete("/sessions/mistyped").status() == 404
     expect ann.get("/sessions").int_at("items.size") == 1
+  })
+}
+
+test "no reply to anyone else depends on an engineer's sessions" {
+  set_time_limit(5m)
+  two_worlds.run(with_server, worlds => {
+    admin = with_core_stack()
+    (ann, agent) = (add_engineer(admin, "ann"), add_agent(admin, "edge1", "ams"))
+    outsiders = [admin, agent, anonymous()]
+    _ = worlds.secretly(ann, outsiders, () => try_log_in("ann", password_of("ann")))
+    _ = probe(agent, 1200, "arrived")
+    _ = admin.delete("/sessions/{current_session(ann)}")
   })
 }
 
