@@ -1,5 +1,5 @@
 import keys { FakeKeys }
-import server/scenarios { anonymous, as_user }
+import server/scenarios { anonymous, as_user, move_clock }
 import ./scenes { add_engineer, declare, invite, log_in, try_join, try_log_in, with_server }
 
 with scenarios
@@ -21,6 +21,17 @@ test "an invitation's code works once, and only the admin gives them out" {
 
     // Another invitation would let the admin take over her account.
     expect invite(admin, "ann").status() == 409
+  })
+}
+
+test "an invitation lasts a week" {
+  with_server(() => {
+    admin = log_in("admin")
+    codes = ["ann", "bo"].map(name => invite(admin, name).text_at("code"))
+    move_clock(7 * 24h - 1m)
+    expect try_join("ann", codes[0]).status() == 204
+    move_clock(2m)
+    expect try_join("bo", codes[1]).status() == 403
   })
 }
 

@@ -37,6 +37,32 @@ test "a filter can compare fields and look at probes" {
   })
 }
 
+test "each field of a filter finds the paths that show that value" {
+  with_server(() => {
+    admin = with_four_paths()
+    cases: [(Str, List<Int>)] = [
+      (`site = "ams"`, [1, 2]),
+      (`host = "edge2"`, [3, 4]),
+      (`target = "lhr"`, [4]),
+      (`stack = "backup"`, [2]),
+      ("stack_mtu = 1476", [2]),
+      (`status = "healthy"`, [1]),
+      ("smallest_arrived = 1200", [4]),
+      ("largest_arrived > 1200", [1, 2]),
+      ("smallest_bounced = 1200", [3]),
+      ("smallest_vanished = 1450", [2]),
+      ("largest_missing = 1350", [4]),
+      ("last_probe_at < 2027-03-02T00:00:00Z", [1, 2, 3, 4]),
+      ("is_stale = true", []),
+      ("probes.any(id = 3)", [2]),
+      ("probes.any(size = 1200 and logged_at > 2027-03-01T00:00:00Z)", [3, 4]),
+    ]
+    for (filter, ids) in cases {
+      expect (filter, found(admin, filtered(filter))) == (filter, ids)
+    }
+  })
+}
+
 test "a sorted list comes a page at a time" {
   with_server(() => {
     admin = with_four_paths()

@@ -1,5 +1,5 @@
 import keys { FakeKeys }
-import server/scenarios { anonymous, as_user, kill, start, wait }
+import server/scenarios { anonymous, as_user, kill, move_clock, start, wait }
 import server/two_worlds
 import ./scenes {
   add_agent, add_engineer, current_session, declare, password_of, probe, with_core_stack, log_in,
@@ -68,5 +68,23 @@ test "a session takes the password, outlasts a restart, and ends at logout or wh
     wait(13h)
     start([])
     expect second.get("/sessions").status() == 401
+  })
+}
+
+test "a session ends after 12 idle hours, or after 30 days however busy it is" {
+  with_server(() => {
+    (idle, busy) = (log_in("admin"), log_in("admin"))
+    for half_days in 1..=60 {
+      move_clock(11h + 59m)
+      expect busy.get("/sessions").status() == 200
+      if half_days == 1 {
+        move_clock(2m)
+        expect idle.get("/sessions").status() == 401 and busy.get("/sessions").status() == 200
+      }
+    }
+
+    // That has taken 58 minutes less than 30 days.
+    move_clock(1h)
+    expect busy.get("/sessions").status() == 401
   })
 }

@@ -92,6 +92,16 @@ def the_largest_inputs_work(admin):
     call(400, "PUT", f"/tunnel-types/{name}", admin, {"overhead": LARGEST})
 
     key = add_agent(admin, text, text)
+    call(400, "POST", "/tunnel-types", admin, {"name": name + "n", "overhead": 1})
+    call(400, "POST", "/agents", admin, {"host": text + "x", "site": "ams"})
+    call(400, "POST", "/agents", admin, {"host": "edge1", "site": text + "x"})
+    call(400, "POST", "/probes", key, {"stack": name, "target": text + "x", "size": 1, "outcome": "arrived"})
+
+    # A body that's 64 KiB is read, and then refused for its name.
+    padding = 65536 - len(json.dumps({"name": "", "overhead": 1}))
+    call(400, "POST", "/tunnel-types", admin, {"name": "n" * padding, "overhead": 1})
+    call(413, "POST", "/tunnel-types", admin, {"name": "n" * (padding + 1), "overhead": 1})
+
     for size, outcome in [(LARGEST - 1, "arrived"), (LARGEST, "vanished")]:
         probe = {"stack": name, "target": text, "size": size, "outcome": outcome}
         call(201, "POST", "/probes", key, probe)
