@@ -8,8 +8,10 @@
   an agent may leave out. Its site is its agent's.
 - **When is a probe stale, and what does re-examining do?** Here it's stale after 24 hours. The
   nightly pass judges a path again from the 24 hours up to its last probe, and marks it stale if that
-  one is stale too. So a black hole is cleared if an agent goes on for a day with only small probes.
-  The service sends no probes itself.
+  one is stale too. The service sends no probes itself.
+- **Should a black hole clear with no large probe having arrived?** Here it can. Silence alone never
+  clears one, but once a path has a probe over 24 hours newer than the loss, the next pass drops the
+  loss. So one small probe from an agent that has been off for a day can make its path healthy.
 - **Which paths are suspect?** Here, all that aren't healthy, and not only the black holes.
 - **Why does a layer have a byte count, if its tunnel type has one?** Here a layer takes its type's
   overhead, unless it gives its own, as `gre:28` does.
