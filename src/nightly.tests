@@ -126,3 +126,18 @@ test "a probe that's logged during the pass still counts" with scenarios {
     expect path.int_at("evidence.smallest_bounced") == 1500 and path.json_at("is_stale") == "false"
   })
 }
+
+test "a small probe after a day's silence doesn't clear a black hole or move its MTU"
+    with scenarios {
+  with_server(() => {
+    agent = add_agent(with_core_stack(), "edge1", "ams")
+    _ = probe(agent, 1200, "arrived")
+    _ = probe(agent, 1300, "vanished")
+    skip_to("2027-03-03T12:00:00Z")
+    _ = probe(agent, 64, "arrived")
+
+    skip_to("2027-03-04T03:00:00Z")
+    path = log_in("admin").get("/paths/1")
+    expect (path.text_at("status"), path.int_at("inferred_mtu")) == ("black_hole", 1200)
+  })
+}
