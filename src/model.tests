@@ -97,6 +97,28 @@ fn expect_the_same(engineer: TestClient, model: Map<Route, ModelPath>) {
   expect sheet[1..].map(row => "{row[0]} {row[5]} {row[12]}") == suspects
 }
 
+// The spec's bounds on the MTU, over every probe that was ever logged. This doesn't ask which of
+// them count, so it holds whatever a pass drops. Only a later probe can lift a bound.
+fn expect_no_harm(engineer: TestClient, path: ModelPath, stack_mtu: Int) {
+  shown = engineer.get("/paths/{path.id}")
+  (mtu, status) = (shown.json_at("inferred_mtu").to_int(), shown.text_at("status"))
+  for index, sent in path.probes {
+    later = path.probes[index + 1..]
+    has_got_through = later.any(each => each.fate == :arrived and each.size >= sent.size)
+    has_failed = later.any(each => each.fate != :arrived and each.size <= sent.size)
+    has_bounced = later.any(each => each.fate == :bounced and each.size <= sent.size)
+    if sent.fate == :vanished and not has_got_through {
+      expect status != "healthy" or has_bounced
+      if mtu is some(size) { expect size < sent.size }
+    }
+
+    if sent.fate == :arrived and not has_failed and sent.size <= stack_mtu {
+      expect status != "nothing_arrived"
+      if mtu is some(size) { expect size >= sent.size }
+    }
+  }
+}
+
 // Returns the model as it ends up.
 fn play(history: [Step]) -> Map<Route, ModelPath> {
   var engineer = with_core_stack()
@@ -120,6 +142,7 @@ fn play(history: [Step]) -> Map<Route, ModelPath> {
       }
     }
 
+    for each_route, each in model { expect_no_harm(engineer, each, each_route.stack_mtu) }
     expect_the_same(engineer, model)
   }
 
