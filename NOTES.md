@@ -7,11 +7,14 @@
 - **What is a path?** The spec names no far end. Here it's one agent, one stack and a `target`, which
   an agent may leave out. Its site is its agent's.
 - **When is a probe stale, and what does re-examining do?** Here it's stale after 24 hours. The
-  nightly pass judges a path again from the 24 hours up to its last probe, and marks it stale if that
-  one is stale too. The service sends no probes itself.
-- **Should a black hole clear with no large probe having arrived?** Here it can. Silence alone never
-  clears one, but once a path has a probe over 24 hours newer than the loss, the next pass drops the
-  loss. So one small probe from an agent that has been off for a day can make its path healthy.
+  nightly pass drops the stale probes that later ones have overruled, as README.md says, and marks a
+  path stale if its last probe is. The service sends no probes itself.
+- **Should an engineer be able to dismiss a black hole?** Here only a probe clears one: one as large
+  that arrives, or one no larger that bounces. So a path that's no longer probed at that size stays on
+  the sheet. The alternative is a route that makes a path forget its probes.
+- **Is the MTU always at least the largest probe that ever arrived?** Here a stale arrival stops counting
+  once a probe no larger has failed, or if it's above its stack's MTU. Otherwise a path that shrank would
+  keep its old MTU for good.
 - **Which paths are suspect?** Here, all that aren't healthy, and not only the black holes.
 - **Why does a layer have a byte count, if its tunnel type has one?** Here a layer takes its type's
   overhead, unless it gives its own, as `gre:28` does.
@@ -21,10 +24,11 @@
    would leave with nothing is refused, however it would come about.
 2. A layer is accepted only if its tunnel type is declared and its byte count is a non-negative integer.
 3. A path's inferred MTU is at least the largest probe that arrived, and below the smallest that vanished.
+   Age alone never lifts either bound, except for an arrival that's too large for its stack.
 4. A path is called a black hole only if a larger probe vanished with no error, and a smaller one on
    that same path arrived.
 5. A probe that was accepted counts toward its path, and is logged once even if it's sent again under
-   its idempotency key. An agent's silence never clears a black hole.
+   its idempotency key. Neither an agent's silence nor a smaller arrival clears a black hole.
 6. Only an agent's own live key logs probes for it, and that key can do nothing else.
 7. Only a signed-in engineer sees or changes definitions and paths. A session that's been ended does
    nothing more, and nobody sees or ends someone else's.
@@ -32,7 +36,7 @@
 ## Other rules
 - Changing a tunnel type's overhead changes every stack that takes it, and is refused if that would
   leave any of them no room.
-- Probes still count after their stack is redefined, until a nightly pass drops them.
+- Probes still count after their stack is redefined, until a nightly pass drops them by its usual rule.
 - A tunnel type can't be removed while a stack uses it, nor a stack once a probe has crossed it.
   Agents, paths and probes are never removed. To retire an agent, revoke its keys.
 - A probe's idempotency key never expires on its path, and holds across all of its agent's keys. Another

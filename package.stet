@@ -7,7 +7,7 @@ limits src/main.stet
 
   // One file says which rows a statement can reach. Plain SQL can reach any (stet doc POSTGRES).
   only src/access may use server/tables
-  only src/nightly may use src/access.paths_to_review, src/access.paths_for_review, src/access.probes_for_review
+  only src/nightly may use src/access.paths_to_review, src/access.paths_for_review, src/access.probes_for_review, src/access.stacks_for_review
   // An agent's key is a `SignedIn` too, so its route is kept from what engineers reach.
   only src/agents, src/path_search, src/paths, src/stacks, src/tunnel_types may use src/access.agents, src/access.layers, src/access.paths, src/access.probes, src/access.stacks, src/access.tunnel_types
   nobody may use db.unchecked

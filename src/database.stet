@@ -129,6 +129,15 @@ pub Migrations is db.Schema {
     db_rules.on_delete("probe_is_never_removed", "probe", "false").ignorable(),
     db.step("check_probe_is_counted", probe_is_counted).ignorable(),
     db.step("check_evidence_follows_probes", evidence_follows_probes).ignorable(),
+
+    // An older build's pass would be refused on any path whose stale probes still count.
+    db.step("keep_stale_probes_until_overruled", evidence_follows_counted_probes),
+
+    // A stale path gets no further pass, so it would keep what the last one made of it.
+    db.step(
+      "review_stale_paths_again",
+      "update path set review_at = now() where review_at is null",
+    ),
   ]
 }
 
@@ -157,9 +166,7 @@ const probe_is_counted: Sql = """
   deferrable initially deferred for each row execute function probe_is_counted()
   """
 
-// A path starts with no evidence. An update that clears or puts off its review is a nightly pass,
-// and has to count exactly the 24 hours up to the last probe. Any other adds that probe to what was
-// there, which changes nothing if it's been counted already.
+// This adds the trigger. Its function is replaced by the one below.
 const evidence_follows_probes: Sql = """
   create function evidence_follows_probes() returns trigger language plpgsql as $$
   declare
@@ -204,4 +211,65 @@ const evidence_follows_probes: Sql = """
   end $$;
   create constraint trigger evidence_follows_probes after insert or update on path
   deferrable initially deferred for each row execute function evidence_follows_probes()
+  """
+
+// A path starts with no evidence. An update that clears or puts off its review is a nightly pass,
+// and has to count exactly the 24 hours up to the last probe, and the earlier probes that
+// aging.stet keeps. Any other adds that probe to what was there, which changes nothing if it's been
+// counted already.
+const evidence_follows_counted_probes: Sql = """
+  create or replace function evidence_follows_probes() returns trigger language plpgsql as $$
+  declare
+    expected bigint[];
+  begin
+    if tg_op = 'INSERT' then
+      expected = array[null, null, null, null, null];
+    elsif old.review_at < coalesce(new.review_at, 'infinity') then
+      select array[
+        min(size) filter (where outcome = 'arrived'),
+        max(size) filter (where outcome = 'arrived'),
+        min(size) filter (where outcome = 'bounced'),
+        min(size) filter (where outcome = 'vanished'),
+        max(size) filter (where outcome = 'vanished' and size > arrived_since)]
+      into expected
+      from (
+        select *,
+          min(size) filter (where outcome <> 'arrived') over since as failed_since,
+          min(size) filter (where outcome = 'bounced' and size > arrived_since) over since
+            as bouncing_since
+        from (
+          select *,
+            max(case outcome when 'arrived' then size else 0 end)
+              over (order by is_fresh desc, last_id desc) as arrived_since
+          from (
+            select size, outcome, max(id) as last_id,
+              max(logged_at) >= new.last_probe_at - interval '24 hours' as is_fresh
+            from probe where path_id = new.id group by size, outcome) last_of_each) in_order
+        window since as (order by is_fresh desc, last_id desc)) judged
+      where is_fresh or case outcome
+        when 'arrived' then failed_since <= size
+          or size > (select effective_mtu from stack where name = new.stack)
+        when 'bounced' then arrived_since >= size
+        else arrived_since >= size or bouncing_since <= size end is not true
+      having new.last_probe_at = old.last_probe_at;
+    else
+      select array[
+        least(old.smallest_arrived, case outcome when 'arrived' then size end),
+        greatest(old.largest_arrived, case outcome when 'arrived' then size end),
+        least(old.smallest_bounced, case outcome when 'bounced' then size end),
+        least(old.smallest_vanished, case outcome when 'vanished' then size end),
+        case
+          when outcome = 'vanished' then greatest(old.largest_missing, size)
+          when outcome = 'bounced' or size < old.largest_missing then old.largest_missing end]
+      into expected
+      from (select * from probe where path_id = new.id order by id desc limit 1) latest
+      where logged_at = new.last_probe_at;
+    end if;
+
+    if expected is distinct from array[new.smallest_arrived, new.largest_arrived,
+        new.smallest_bounced, new.smallest_vanished, new.largest_missing] then
+      raise 'the evidence of path % does not follow from its probes', new.id;
+    end if;
+    return null;
+  end $$
   """

@@ -89,10 +89,17 @@ test "the database refuses evidence that a path's probes don't give" {
   })
 }
 
-test "the database refuses a pass that counts more or less than 24 hours" {
+test "the database refuses a pass that counts too many probes or too few" {
   with_a_black_hole(() => {
     is_stale = each(true, false)
     review_at = if is_stale { none } else { some(Clock.now() + 48h) }
+
+    // The stale loss can't be dropped until a later probe overrules it.
+    expect not commits([
+      "update path set smallest_vanished = 1300, review_at = {review_at} where id = 1",
+    ])
+    expect can_log([(1250, "arrived")], largest_arrived: 1250)
+
     for (smallest_vanished, is_right) in [(1250, false), (1301, false), (1300, true)] {
       expect is_right == commits([
         """
@@ -173,6 +180,27 @@ test "the rules are added to a database that's in use, whose paths then carry on
     agent = with_key("edge1", make_key(log_in("admin"), 1))
     expect probe(agent, 1200, "arrived").text_at("path_status") == "black_hole"
     skip_to("2027-03-03T03:00:00Z")
+    expect found(log_in("admin"), "status=black_hole&is_stale=true") == [1]
+  })
+}
+
+test "an upgrade finds a stale path's black hole, which an older build's pass had dropped" {
+  inserts: [Sql] = [
+    "insert into stack values ('core', 1400, 1400)",
+    "insert into agent (host, site) values ('edge1', 'ams')",
+    """
+      insert into path (agent_id, stack, target, smallest_arrived, largest_arrived, status,
+        last_probe_at)
+      values (1, 'core', '', 1200, 1200, 'healthy', '2027-02-10T00:00:00Z')
+      """,
+    """
+      insert into probe (path_id, size, outcome, logged_at)
+      values (1, 1300, 'vanished', '2027-02-01T00:00:00Z'),
+        (1, 1200, 'arrived', '2027-02-10T00:00:00Z')
+      """,
+  ]
+  test_db.run(main.main, Migrations.steps[..13], settings: first_admin, inserts: inserts, () => {
+    scenarios.wait(10s)
     expect found(log_in("admin"), "status=black_hole&is_stale=true") == [1]
   })
 }

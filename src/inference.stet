@@ -127,7 +127,7 @@ pub proof fn a_new_probe_is_counted(evidence: Evidence, probes: [Probe], probe: 
   claim sums_up(evidence.after(probe), probes + [probe])
 }
 
-// Why the nightly pass needs only the last probe of each size and outcome.
+// The evidence depends only on the last probe of each size and outcome.
 pub proof fn only_the_last_repeat_matters(
   evidence: Evidence,
   probes: [Probe],

@@ -30,9 +30,25 @@ type History = List<Step> where 1 <= it.size <= 10
 data ModelProbe { id: Int, size: Int, fate: Fate, time: Moment, counts: Bool = true }
 data ModelPath { id: Int, probes: List<ModelProbe> = [], is_stale: Bool = false }
 
-fn ModelPath.make_pass(edit self, now: Moment) {
+fn ModelPath.is_overruled(self, earlier: ModelProbe) -> Bool {
+  @probes.any(
+    later => later.id > earlier.id and match (earlier.fate, later.fate) {
+      (:arrived, :bounced | :vanished) => later.size <= earlier.size
+      (:bounced | :vanished, :arrived) => later.size >= earlier.size
+      (:vanished, :bounced) => later.size <= earlier.size and not @is_overruled(later)
+      else => false
+    }
+  )
+}
+
+fn ModelPath.make_pass(edit self, now: Moment, stack_mtu: Int) {
   last = @probes[@probes.size - 1].time
-  for edit each in @probes { each.counts = last - each.time <= 24h }
+  for index in 0..@probes.size {
+    each = @probes[index]
+    is_too_large = each.fate == :arrived and each.size > stack_mtu
+    @probes[index].counts = last - each.time <= 24h or not (@is_overruled(each) or is_too_large)
+  }
+
   @is_stale = now - last > 24h
 }
 
@@ -138,7 +154,7 @@ fn play(history: [Step]) -> Map<Route, ModelPath> {
       skip(step.pause * 1h)
       engineer = log_in("admin")
       if passes_until(Clock.now()) > passes_until(time) {
-        for _, edit each in model { each.make_pass(Clock.now()) }
+        for each_route, edit each in model { each.make_pass(Clock.now(), each_route.stack_mtu) }
       }
     }
 

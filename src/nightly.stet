@@ -1,4 +1,5 @@
-// The nightly pass, which stops counting stale probes and marks the paths that have only those.
+// The nightly pass, which stops counting the stale probes that later ones have overruled, and marks
+// the paths that have no fresh ones.
 //
 // Each path holds the time of its next review, and gets a transaction of its own. One transaction
 // for every path would keep conflicting with the agents, and a server that was down overnight
@@ -7,7 +8,9 @@ import sql { Row }
 import server/db { Tx }
 import server/row
 import ./access
+import ./aging
 import ./inference { Evidence, Probe, Status }
+import ./units { PacketSize }
 
 const stale_after = 24h
 const time_of_day = 3h  // UTC
@@ -29,23 +32,33 @@ pub fn run() { access.paths_to_review().when_due(review) }
 
 data Review is Row {
   id: Int,
+  stack: Text,
   evidence: Evidence,
   status: Status,
   last_probe_at: Moment,
   review_at: Moment?,
 }
 
+data AgedProbe is Row { probe: Probe, is_fresh: Bool }
+
 fn review(_owner: Text, edit tx: Tx, id: Str) {
   paths = access.paths_for_review()
   path = row.required(tx.one<Review>("select * from {paths} where id = {id}::int8"))
+  stack_mtu = row.required(
+    tx.one<PacketSize>(
+      "select effective_mtu from {access.stacks_for_review()} where name = {path.stack}"
+    )
+  )
 
-  // Going back from the last probe, and not from now, keeps an agent's silence from clearing a
-  // black hole. Only the last of each size and outcome can affect the evidence.
-  evidence = Evidence.of(tx.all<Probe>("""
-    select size, outcome from {access.probes_for_review()}
-    where path_id = {path.id} and logged_at >= {path.last_probe_at - stale_after}
-    group by size, outcome order by max(id)
-    """))
+  // Going back from the last probe, and not from now, keeps an agent's silence from changing the
+  // evidence. Only the last of each size and outcome can affect that.
+  probes = tx.all<AgedProbe>("""
+    select size, outcome, max(logged_at) >= {path.last_probe_at - stale_after} as is_fresh
+    from {access.probes_for_review()} where path_id = {path.id}
+    group by size, outcome order by is_fresh, max(id)
+    """)
+  stale_count = probes.count(aged => not aged.is_fresh)
+  evidence = Evidence.of(aging.counted(probes.map(aged => aged.probe), stale_count, stack_mtu))
 
   // A stale path isn't reviewed again until it gets another probe.
   now = Clock.now()

@@ -37,8 +37,9 @@ test "the pass counts the 24 hours up to a path's last probe, to the second" wit
     _ = probe(agent, 1350, "vanished")
     skip_to("2027-03-02T12:00:01Z")
     _ = probe(agent, 1200, "arrived")
+    _ = probe(agent, 1300, "bounced")
 
-    // However late the pass is, it drops the first loss and keeps the second.
+    // That overrules both losses. However late the pass is, it drops only the first.
     skip_to(each("2027-03-03T03:00:00Z", "2027-04-01T03:00:00Z"))
     path = log_in("admin").get("/paths/1")
     expect path.int_at("evidence.smallest_vanished") == 1350
@@ -139,5 +140,19 @@ test "a small probe after a day's silence doesn't clear a black hole or move its
     skip_to("2027-03-04T03:00:00Z")
     path = log_in("admin").get("/paths/1")
     expect (path.text_at("status"), path.int_at("inferred_mtu")) == ("black_hole", 1200)
+  })
+}
+
+test "a stale arrival stops counting once it's too large for its stack" with scenarios {
+  with_server(() => {
+    admin = with_core_stack()
+    agent = add_agent(admin, "edge1", "ams")
+    _ = probe(agent, 1400, "arrived")
+    _ = admin.put("/stacks/core", `{"link_mtu":1499,"layers":["ipsec","gre"]}`)
+    skip_to("2027-03-02T12:00:00Z")
+    _ = probe(agent, 1200, "arrived")
+
+    skip_to("2027-03-03T03:00:00Z")
+    expect log_in("admin").get("/paths/1").int_at("inferred_mtu") == 1399
   })
 }
