@@ -64,3 +64,13 @@ test "a new password takes the old one, and ends every earlier session" {
     expect try_log_in("admin", "a much better one").status() == 200
   })
 }
+
+test "a stolen session of the admin's can't get the thief an account that outlasts it" {
+  with_server(() => {
+    (admin, thief) = (log_in("admin"), log_in("admin"))
+    invited = thief.post("/engineers", `{"name":"mallory"}`)
+    expect admin.delete("/sessions/{scenes.current_session(thief)}").status() == 204
+    if invited.status() == 201 { _ = try_join("mallory", invited.text_at("code")) }
+    expect try_log_in("mallory", scenes.password_of("mallory")).status() == 401
+  })
+}
