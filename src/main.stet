@@ -6,10 +6,12 @@ import cores
 import settings
 import system
 import server/account
+import server/api_keys_sql
 import server/config
 import server/db { Db }
 import server/http
 import server/members
+import server/password_reset
 import server/session
 import server/session_sql
 import ./access { accounts }
@@ -23,6 +25,14 @@ import ./sessions
 import ./stacks
 import ./suspects
 import ./tunnel_types
+
+// An invitation or a key outlasts the session that asks for it. So the request has to give its
+// caller's password too, or ending a stolen session wouldn't shut the thief out.
+claim before password_reset.invite_by_hand inside http.run_route {
+  members.confirm_password returned _
+}
+
+claim before api_keys_sql.add inside http.run_route { members.confirm_password returned _ }
 
 fn add_routes(edit router: http.Router<Text>) {
   // A stranger can only sign in, take up an invitation or see that the server is up.
