@@ -31,7 +31,8 @@
    its idempotency key. Neither an agent's silence nor a smaller arrival clears a black hole.
 6. Only an agent's own live key logs probes for it, and that key can do nothing else.
 7. Only a signed-in engineer sees or changes definitions and paths. A session that's been ended does
-   nothing more, and nobody sees or ends someone else's.
+   nothing more, and nobody sees or ends someone else's. A session alone, without its password, can't make
+   an invitation or a key.
 
 ## Other rules
 - Changing a tunnel type's overhead changes every stack that takes it, and is refused if that would

@@ -15,11 +15,9 @@ pub fn add_routes(edit router: http.Router<Text>) {
   router.read("GET /engineers", list_engineers)
   router.change("DELETE /engineers/:id", remove_engineer)
 
-  // A code is never stored, so a retry can't be sent the same one. It gets a new one.
-  router.change("POST /engineers", invite_engineer, key: :ignored)
-
   // These hash a password, so they get a longer time limit.
   router.with(members.slow, group => {
+    group.write("POST /engineers", invite_engineer)
     group.write("POST /join", join)
     group.write("PUT /password", change_password)
   })
@@ -41,14 +39,18 @@ fn list_engineers(_: Admin) -> Accounts {
   Accounts { items: members_sql.list().items.map(account_of) }
 }
 
-data Invitation is Json { name: Text }
+data Invitation is Json { name: Text, password: Password }
 
-// The service sends no mail, so the admin hands the code over.
-fn invite_engineer(admin: Admin, edit tx: Tx, invitation: Invitation) -> Response {
-  code = auth.new_token()
-  permission = members.as_staff(admin)
-  member = password_reset.invite_by_hand(edit tx, invitation.name, code, permission, accounts)
-  http.json(201, json.encode(account_of(member))).with_token("code", code)
+// The service sends no mail, so the admin hands the code over. A code is never stored, so a retry
+// can't be sent the same one. It gets a new one, whatever its idempotency key.
+fn invite_engineer(admin: Admin, request: Request, invitation: Invitation) -> Response {
+  members.confirm_password(request, http.caller_of_staff(admin), invitation.password, accounts)
+  db.transaction(tx => {
+    code = auth.new_token()
+    permission = members.as_staff(admin)
+    member = password_reset.invite_by_hand(edit tx, invitation.name, code, permission, accounts)
+    http.json(201, json.encode(account_of(member))).with_token("code", code)
+  })
 }
 
 fn remove_engineer(admin: Admin, edit tx: Tx, id: Str) {

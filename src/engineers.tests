@@ -1,4 +1,5 @@
 import keys { FakeKeys }
+import tasks
 import server/scenarios { anonymous, as_user, move_clock }
 import ./scenes { add_engineer, declare, invite, log_in, try_join, try_log_in, with_server }
 
@@ -68,9 +69,32 @@ test "a new password takes the old one, and ends every earlier session" {
 test "a stolen session of the admin's can't get the thief an account that outlasts it" {
   with_server(() => {
     (admin, thief) = (log_in("admin"), log_in("admin"))
-    invited = thief.post("/engineers", `{"name":"mallory"}`)
-    expect admin.delete("/sessions/{scenes.current_session(thief)}").status() == 204
-    if invited.status() == 201 { _ = try_join("mallory", invited.text_at("code")) }
-    expect try_log_in("mallory", scenes.password_of("mallory")).status() == 401
+    expect thief.post("/engineers", `{"name":"mallory"}`).status() == 400
+    expect thief.post("/engineers", `{"name":"mallory","password":"only a guess"}`).status() == 403
+    expect admin.get("/engineers").int_at("items.size") == 1
+  })
+}
+
+test "an invitation that's sent again gets a new code, which ends the first" {
+  with_server(() => {
+    admin = log_in("admin").with_header("idempotency-key", "first")
+    (first, second) = (invite(admin, "ann"), invite(admin, "ann"))
+    expect try_join("ann", first.text_at("code")).status() == 403
+    expect try_join("ann", second.text_at("code")).status() == 204
+  })
+}
+
+test "an invitation that races the end of its session is saved before that, or not at all" {
+  with_server(() => {
+    (admin, other) = (log_in("admin"), log_in("admin"))
+    id = scenes.current_session(other)
+    results = simulate(only: [], () => tasks.map_index(2, i => {
+      if i == 0 { return invite(other, "ann").status() }
+      expect admin.delete("/sessions/{id}").status() == 204
+      admin.get("/engineers").int_at("items.size")
+    }))
+
+    in_the_end = admin.get("/engineers").int_at("items.size")
+    expect (results[0], results[1], in_the_end) is (201, 2, 2) | (401, 1, 1)
   })
 }

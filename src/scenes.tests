@@ -51,7 +51,8 @@ pub fn declare(engineer: TestClient, name: Str, overhead: Int) -> Reply {
 }
 
 pub fn invite(admin: TestClient, name: Str) -> Reply {
-  admin.post("/engineers", json.object().put("name", name).finish())
+  body = json.object().put("name", name).put("password", password_of(admin.name)).finish()
+  admin.post("/engineers", body)
 }
 
 pub fn try_join(name: Str, code: Str) -> Reply {
