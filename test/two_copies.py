@@ -5,9 +5,11 @@ import http.client
 import io
 import json
 import os
+import select
 import subprocess
 import time
 from concurrent.futures import ThreadPoolExecutor
+from urllib.parse import urlencode
 
 PORTS = [int(os.environ["PORT"]), int(os.environ["PORT"]) + 1]
 PASSWORD = "a password for this script"
@@ -123,6 +125,32 @@ def a_long_sheet_has_every_suspect(admin):
     assert [row["target"] for row in sheet] == targets
 
 
+def slow_searches_hold_up_nothing_else(admin):
+    key = add_agent(admin, "edge4", "sin")
+    probes = [{"stack": "core", "target": f"{n:a>255}", "size": 1200, "outcome": "vanished"} for n in range(1000)]
+    with ThreadPoolExecutor(4) as pool:
+        list(pool.map(lambda probe: call(201, "POST", "/probes", key, probe), probes))
+
+    # Each pattern nearly matches at every place in those targets, so a search takes many seconds.
+    slow = " or ".join(f'target like "%{"a" * 120}b{number}%"' for number in range(150))
+    for route in ("/paths", "/suspects.csv"):
+        thief = log_in()
+        (stolen,) = [each["id"] for each in call(200, "GET", "/sessions", thief)["items"] if each["is_current"]]
+
+        # That's twice as many as the server has connections to the database.
+        searches = [http.client.HTTPConnection("127.0.0.1", PORTS[0]) for _ in range(32)]
+        for search in searches:
+            search.request("GET", f"{route}?{urlencode({'filter': slow})}", None, {"authorization": "Bearer " + thief})
+        time.sleep(1)
+
+        call(201, "POST", "/probes", key, probes[0])
+        call(204, "DELETE", f"/sessions/{stolen}", admin)
+        finished, _, _ = select.select([search.sock for search in searches], [], [], 0)
+        assert not finished, f"a probe or the end of a session waited for a search of {route}"
+        for search in searches:
+            search.close()
+
+
 def an_ended_session_is_dead_on_both_copies(admin):
     thief = log_in()
     sessions = call(200, "GET", "/sessions", thief, copy=1)["items"]
@@ -142,6 +170,7 @@ try:
     racing_repeats_are_logged_once(token)
     the_largest_inputs_work(token)
     a_long_sheet_has_every_suspect(token)
+    slow_searches_hold_up_nothing_else(token)
     an_ended_session_is_dead_on_both_copies(token)
 finally:
     for server in servers:
