@@ -11,3 +11,8 @@ limits src/main.stet
   // An agent's key is a `SignedIn` too, so its route is kept from what engineers reach.
   only src/agents, src/path_search, src/paths, src/stacks, src/tunnel_types may use src/access.agents, src/access.layers, src/access.paths, src/access.probes, src/access.stacks, src/access.tunnel_types
   nobody may use db.unchecked
+
+  // A caller's filter can make a search as slow as they like. So one file runs them all, and never
+  // by a call that takes the connections that probes and sessions need.
+  only src/path_search may use server/db_query
+  nobody may use db_query.Query.page, db_query.Query.record_page, db_query.Query.count
