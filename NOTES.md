@@ -46,6 +46,8 @@
 - A tunnel type's or a stack's name has 1 to 64 ASCII letters, digits or `. _ -`, and starts with a letter
   or a digit. A host, a site or a target has up to 255 characters. All are compared as they're spelled,
   case included. A site has each host once.
+- Lists of paths and sheets share a quarter of a server's connections to the database, so slow ones hold up
+  only each other. A list gets 30 s, and a sheet 120 s.
 - A stack has up to 100 layers, and may have none. A request's body has up to 64 KiB.
 - A session ends after 12 idle hours, or 30 days in all. A new password ends all earlier ones.
 - An invitation lasts a week and works once. Whoever holds its code can use it, including the admin.

@@ -2,6 +2,7 @@
 import filters { Filter }
 import json { Json }
 import sql { Row }
+import server/db
 import server/db_query { column }
 import server/http
 import ./access { Engineer }
@@ -50,7 +51,19 @@ pub data Search is http.Query {
   sort: Text = "",
 }
 
-pub fn Search.query(self, engineer: Engineer, take among: Filter) -> db_query.Query {
+// This and `each_batch` are long reads, which get at most a quarter of the database's connections.
+// So however slow a search is, it holds up only other searches.
+pub fn Search.page(self, engineer: Engineer, wanted: db.PageRequest) -> db.Page<PathRow> {
+  query = @query(engineer, among: filters.everything())
+  var nothing = ()
+  db.long_snapshot(edit nothing, (tx, _) => query.page_in<PathRow>(edit tx, wanted))
+}
+
+pub fn Search.each_batch(self, engineer: Engineer, take among: Filter, f: fn(take List<PathRow>)) {
+  db.each_batch(@query(engineer, among).select<PathRow>(), f)
+}
+
+fn Search.query(self, engineer: Engineer, take among: Filter) -> db_query.Query {
   conditions: List<Filter> = [
     among,
     is_one_of("site", @site),

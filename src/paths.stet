@@ -1,6 +1,5 @@
 // Engineers look at paths, and at the probes behind them.
 import error
-import filters
 import format
 import json { Json }
 import sql { Row }
@@ -27,7 +26,7 @@ fn report_on(path: PathRow) -> Report {
 }
 
 fn list_paths(engineer: Engineer, search: Search, paging: owned.Wanted<100>) -> Page<Report> {
-  page = search.query(engineer, among: filters.everything()).page<PathRow>(paging.page())
+  page = search.page(engineer, paging.page())
   Page { items: page.items.map(report_on), next: page.next }
 }
 

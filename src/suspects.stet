@@ -1,7 +1,6 @@
 // Exports the paths that aren't healthy as a sheet, to attach to a change ticket.
 import csv
 import filters
-import server/db
 import server/http
 import server/sheets
 import server/verbs { Verbs }
@@ -22,14 +21,13 @@ fn export_suspects(engineer: Engineer, search: Search) -> http.Response {
   sort = if search.sort.is_blank() { usual_order } else { search.sort }
   is_suspect =
     filters.Filter.none_of([filters.compare("status", :equal, :text(Status.healthy.name))])
-  query = Search { ..search, sort }.query(engineer, among: is_suspect)
   var sheet = csv.Writer.for_people(',', [:general, :words, :words, :words, :words])
   sheet.write_row([
     "path_id", "site", "host", "target", "stack", "status", "stack_mtu", "inferred_mtu",
     "largest_arrived", "smallest_bounced", "smallest_vanished", "last_probe_at", "is_stale",
   ])
 
-  db.each_batch(query.select<PathRow>(), batch => {
+  Search { ..search, sort }.each_batch(engineer, is_suspect, batch => {
     for path in batch { sheet.write_row(cells_of(path)) }
   })
 
