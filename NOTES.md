@@ -15,6 +15,12 @@
 - **Is the MTU always at least the largest probe that ever arrived?** Here a stale arrival stops counting
   once a probe no larger has failed, or if it's above its stack's MTU. Otherwise a path that shrank would
   keep its old MTU for good.
+- **Who shuts out a thief who has the admin's password?** Here nobody can, if the thief changes it. An admin
+  can't be removed, even by one that's added with a new `ADMIN_NAME`. The alternative is to give each new
+  admin a higher role than the last.
+- **How many paths may an agent make?** Here any number, and none is ever removed. A sheet is built in
+  memory, so 250,000 suspect paths with the longest targets make it fail with 507 until it's filtered. The
+  alternative is a quota for each agent.
 - **Which paths are suspect?** Here, all that aren't healthy, and not only the black holes.
 - **Why does a layer have a byte count, if its tunnel type has one?** Here a layer takes its type's
   overhead, unless it gives its own, as `gre:28` does.
@@ -48,8 +54,12 @@
   case included. A site has each host once.
 - Lists of paths and sheets share a quarter of a server's connections to the database, so slow ones hold up
   only each other. A list gets 30 s, and a sheet 120 s.
+- A misspelled `status` gets 400. A misspelled `site` or `stack`, or a value in a `filter`, just matches nothing.
+- The sheet puts a `'` before a name that a spreadsheet could run or take for a number, such as `10.0.0.1`.
+- `GET /healthz` says that the server is up, even if its database isn't.
 - A stack has up to 100 layers, and may have none. A request's body has up to 64 KiB.
-- A session ends after 12 idle hours, or 30 days in all. A new password ends all earlier ones.
+- A session ends after 12 idle hours, or 30 days in all. A new password ends all earlier ones. An
+  engineer has up to 20, and one more ends the one that was used least recently.
 - An invitation lasts a week and works once. Whoever holds its code can use it, including the admin.
 - An engineer who forgets their password is removed and invited again. If the admin does, start the
   server with a new `ADMIN_NAME`. No admin can be removed.
