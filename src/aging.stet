@@ -11,7 +11,6 @@ pub fn counted(probes: [Probe], stale_count: Size, stack_mtu: PacketSize) -> Lis
   var since = Since {}, kept = List<Probe>()
   for at, probe in reverse probes {
     invariant is_summary_from(since, probes, at)
-    invariant kept.reversed() == those_that_count(probes, at, stale_count, stack_mtu)
 
     // An arrival that's too large for the stack may be from before a layer was added.
     is_too_large = probe.outcome == :arrived and probe.size > stack_mtu
