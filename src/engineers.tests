@@ -94,7 +94,8 @@ test "an invitation that races the end of its session is saved before that, or n
       admin.get("/engineers").int_at("items.size")
     }))
 
+    // It's 403 if the session ends between sign-in and the library's check of the password.
     in_the_end = admin.get("/engineers").int_at("items.size")
-    expect (results[0], results[1], in_the_end) is (201, 2, 2) | (401, 1, 1)
+    expect (results[0], results[1], in_the_end) is (201, 2, 2) | (401 | 403, 1, 1)
   })
 }
