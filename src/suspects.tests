@@ -1,6 +1,8 @@
 import keys { FakeKeys }
 import server/scenarios { TestClient, anonymous }
-import ./scenes { add_agent, log_in, probe, skip_to, with_core_stack, with_four_paths, with_server }
+import ./scenes {
+  add_agent, define, log_in, probe, skip_to, with_core_stack, with_four_paths, with_server,
+}
 
 with scenarios
 with Keys, KeyChecks = FakeKeys.with_keys([("DATABASE_URL", "".bytes)])
@@ -70,5 +72,33 @@ test "an agent can't put a formula or a row of its own in the sheet" {
     admin = with_core_stack()
     _ = probe(add_agent(admin, "edge1", "ams"), 1300, "vanished", target: "=1+1,\"x\"\r\n9")
     expect exported(admin, "").map(row => copy row[3]) == ["'=1+1,\"x\"\r\n9"]
+  })
+}
+
+test "a host and a target are exported as they're written, and a site or a stack is still marked" {
+  with_server(() => {
+    admin = log_in("admin")
+    _ = define(admin, "1E5", 1500, [])
+    agent = add_agent(admin, "10.1.1.1", "007")
+    targets = ["10.0.0.1", "192.168.100.200", "10.0.0.0/24", "10.0.0.1:4500", "2001:db8::1", "007"]
+    for target in targets {
+      _ = probe(agent, 1300, "vanished", stack: "1E5", target: target)
+    }
+
+    expect exported(admin, "sort=id").map(row => row[1..5].join("|"))
+      == targets.map(target => "'007|10.1.1.1|{target}|'1E5")
+  })
+}
+
+test "a host or a target that could run as a formula is marked" {
+  with_server(() => {
+    admin = with_core_stack()
+    agent = add_agent(admin, "=host", "ams")
+
+    // The last two look like a phone number and a range, but a spreadsheet would do the sum.
+    targets = ["=1+1", "@SUM(A1)", "-cmd|x", "+A1", "\tx", "+1-555-0100", "-1-2"]
+    for target in targets { _ = probe(agent, 1300, "vanished", target: target) }
+    expect exported(admin, "sort=id").map(row => row[2..4].join(" "))
+      == targets.map(target => "'=host '{target}")
   })
 }
