@@ -39,6 +39,7 @@
 7. Only a signed-in engineer sees or changes definitions and paths. A session that's been ended does
    nothing more, and nobody sees or ends someone else's. A session alone, without its password, can't make
    an invitation or a key.
+8. No cell of the sheet runs as a formula.
 
 ## Other rules
 - Changing a tunnel type's overhead changes every stack that takes it, and is refused if that would
@@ -55,7 +56,8 @@
 - Lists of paths and sheets share a quarter of a server's connections to the database, so slow ones hold up
   only each other. A list gets 30 s, and a sheet 120 s.
 - A misspelled `status` gets 400. A misspelled `site` or `stack`, or a value in a `filter`, just matches nothing.
-- The sheet puts a `'` before a name that a spreadsheet could run or take for a number, such as `10.0.0.1`.
+- The sheet also puts a `'` before a formula that follows a comma, a semicolon, a tab or a line ending inside a
+  cell, since a spreadsheet may split the cell there. A name that begins with a `'` of its own may get a second.
 - `GET /healthz` says that the server is up, even if its database isn't.
 - A stack has up to 100 layers, and may have none. A request's body has up to 64 KiB.
 - A session ends after 12 idle hours, or 30 days in all. A new password ends all earlier ones. An

@@ -21,7 +21,9 @@ fn export_suspects(engineer: Engineer, search: Search) -> http.Response {
   sort = if search.sort.is_blank() { usual_order } else { search.sort }
   is_suspect =
     filters.Filter.none_of([filters.compare("status", :equal, :text(Status.healthy.name))])
-  var sheet = csv.Writer.for_people(',', [:general, :words, :words, :words, :words])
+
+  // A host or a target is usually an address, which :words would mark as if it were a number.
+  var sheet = csv.Writer.for_people(',', [:general, :words, :general, :general, :words])
   sheet.write_row([
     "path_id", "site", "host", "target", "stack", "status", "stack_mtu", "inferred_mtu",
     "largest_arrived", "smallest_bounced", "smallest_vanished", "last_probe_at", "is_stale",

@@ -102,3 +102,48 @@ test "a host or a target that could run as a formula is marked" {
       == targets.map(target => "'=host '{target}")
   })
 }
+
+// What formulas and addresses are made of.
+table Piece | text: Str {
+  equals    | "="
+  at_sign   | "@"
+  plus      | "+"
+  minus     | "-"
+  cell      | "A1"
+  number    | "10"
+  dot       | "."
+  colon     | ":"
+  slash     | "/"
+  quote     | "\""
+  comma     | ","
+  semicolon | ";"
+  new_line  | "\n"
+}
+
+type Spelling = List<Piece> where 1 <= it.size <= 6
+
+// Whether it starts as a formula does, and isn't just a number with a sign.
+fn could_run(cell: Str) -> Bool {
+  match cell.get(0) else return false {
+    '=' | '@' => true
+    '+' | '-' => cell[1..].bytes.any(byte => not (byte.is_digit() or byte is '.' | ','))
+    else => false
+  }
+}
+
+test "no name runs as a formula, and an address is never marked" (spelling: Spelling) {
+  set_time_limit(5m)
+  name = spelling.map(piece => piece.text).join("") + "1"
+  with_server(() => {
+    admin = with_core_stack()
+    _ = probe(add_agent(admin, name, name), 1300, "vanished", target: name)
+    row = exported(admin, "")[0]
+    expect row[1..4].all(cell => csv.unescape_formula(cell) == name)
+
+    // A spreadsheet that's set to another separator splits the cells differently.
+    for cell in row { expect not cell.split_in(ascii_set(",;\n")).any(could_run) }
+    if spelling.all(piece => piece is :cell | :number | :dot | :colon | :slash) {
+      expect row[2] == name and row[3] == name
+    }
+  })
+}
