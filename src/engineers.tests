@@ -1,7 +1,10 @@
 import keys { FakeKeys }
 import tasks
 import server/scenarios { anonymous, as_user, move_clock }
-import ./scenes { add_engineer, declare, invite, log_in, try_join, try_log_in, with_server }
+import ./scenes {
+  add_engineer, declare, invite, log_in, password_of, start_with_admin, try_join, try_log_in,
+  with_core_stack, with_server,
+}
 
 with scenarios
 with Keys, KeyChecks = FakeKeys.with_keys([("DATABASE_URL", "".bytes)])
@@ -97,5 +100,24 @@ test "an invitation that races the end of its session is saved before that, or n
     // It's 403 if the session ends between sign-in and the library's check of the password.
     in_the_end = admin.get("/engineers").int_at("items.size")
     expect (results[0], results[1], in_the_end) is (201, 2, 2) | (401 | 403, 1, 1)
+  })
+}
+
+test "a new admin shuts out a thief who has changed the old one's password" {
+  with_server(() => {
+    admin = with_core_stack()
+    id = admin.get("/engineers").text_at("items.0.id")
+    change = `{"old_password":"admin has a long password","new_password":"the thief's own"}`
+    thief = as_user("thief").with_login(admin.put("/password", change))
+
+    start_with_admin("admin2")
+    admin2 = log_in("admin2")
+    expect admin2.delete("/engineers/{id}").status() == 204
+
+    expect thief.put("/stacks/core", `{"link_mtu":576,"layers":[]}`).status() == 401
+    expect admin2.get("/stacks/core").int_at("effective_mtu") == 1400
+    for password in [password_of("admin"), "the thief's own"] {
+      expect try_log_in("admin", password).status() == 401
+    }
   })
 }

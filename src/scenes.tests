@@ -16,6 +16,11 @@ pub fn with_server(scene: fn()) {
   test_db.run(main.main, database.Migrations.steps, settings: first_admin, scene)
 }
 
+// Starts the server again, as whoever runs it does to add an admin.
+pub fn start_with_admin(name: Str) {
+  start(["ADMIN_NAME={name}", "ADMIN_PASSWORD={password_of(name)}"])
+}
+
 pub fn at(text: Str) -> Moment { time.parse(text) else panic("not a time") }
 
 // Time passes quickest while the server is off. It then has 10 s to make any pass that's due.
