@@ -15,9 +15,6 @@
 - **Is the MTU always at least the largest probe that ever arrived?** Here a stale arrival stops counting
   once a probe no larger has failed, or if it's above its stack's MTU. Otherwise a path that shrank would
   keep its old MTU for good.
-- **Who shuts out a thief who has the admin's password?** Here nobody can, if the thief changes it. An admin
-  can't be removed, even by one that's added with a new `ADMIN_NAME`. The alternative is to give each new
-  admin a higher role than the last.
 - **How many paths may an agent make?** Here any number, and none is ever removed. A sheet is built in
   memory, so 250,000 suspect paths with the longest targets make it fail with 507 until it's filtered. The
   alternative is a quota for each agent.
@@ -40,6 +37,9 @@
    nothing more, and nobody sees or ends someone else's. A session alone, without its password, can't make
    an invitation or a key.
 8. No cell of the sheet runs as a formula.
+9. The newest admin can always shut out every earlier one, and no earlier admin can remove a later one or
+   take over their account.
+10. A removed admin's sessions and password do nothing more, on any copy of the server.
 
 ## Other rules
 - Changing a tunnel type's overhead changes every stack that takes it, and is refused if that would
@@ -62,8 +62,10 @@
 - A stack has up to 100 layers, and may have none. A request's body has up to 64 KiB.
 - A session ends after 12 idle hours, or 30 days in all. A new password ends all earlier ones. An
   engineer has up to 20, and one more ends the one that was used least recently.
-- An invitation lasts a week and works once. Whoever holds its code can use it, including the admin.
-- An engineer who forgets their password is removed and invited again. If the admin does, start the
-  server with a new `ADMIN_NAME`. No admin can be removed.
+- An invitation lasts a week and works once. Whoever holds its code can use it, including the admin who made it.
+- An engineer who forgets their password is removed and invited again. If an admin does, start the
+  server with a new `ADMIN_NAME`.
+- Admins from before they were put in order can't remove each other, and any later one can remove them.
+  An admin that one of those older builds adds still counts as one of them.
 - An agent's key works until it's revoked, even if the engineer who made it is removed. So after an
   account is stolen, revoke the keys that list it as their `creator`.

@@ -14,6 +14,10 @@ limits src/main.stet
   only src/tunnel_types may use src/stacks.recompute_those_using
   nobody may use db.unchecked
 
+  // A role is only given as the server starts. A route can't act on an account but by its caller's rank.
+  only src/admins may use src/access.admin_roles, members.set_role, members.allowed_by_app
+  only src/main may use src/admins.stet
+
   // A caller's filter can make a search as slow as they like. So one file runs them all, and never
   // by a call that takes the connections that probes and sessions need.
   only src/path_search may use server/db_query

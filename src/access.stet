@@ -20,9 +20,9 @@ pub const accounts = members_sql.Accounts {
 // Someone with a session. Engineers are one team, and share every definition and path.
 pub type Engineer = SignedIn<Text>
 
-// An engineer who also invites and removes the others.
+// An engineer who also invites and removes the others, and can remove earlier admins.
 pub type Admin = Staff<Text>
-pub const admin_role = 1
+pub const admin_role = 1  // the lowest that an admin has
 
 // An agent with a live key. Revoking the key waits for the request's transaction.
 pub check ProbeAgent { pub readonly id: Int }
@@ -122,3 +122,11 @@ pub fn paths_for_review() -> sql.Writable<Paths, sql.Everyone> { Paths.rows() }
 pub fn probes_for_review() -> sql.Rows<Probes> { Probes.rows().read_only() }
 
 pub fn stacks_for_review() -> sql.Rows<Stacks> { Stacks.rows().read_only() }
+
+// ## What adding an admin reaches
+// That has no caller either, so package.stet lets only admins.stet use it.
+
+pub type AdminRoles {}
+AdminRoles is tables.Shared { name = "admin_roles" }
+
+pub fn admin_roles() -> sql.Writable<AdminRoles, sql.Everyone> { AdminRoles.rows() }

@@ -1,6 +1,11 @@
 // Who may remove whom, however admins and engineers have come and gone.
 import keys { FakeKeys }
+import server/db { Db, Schema }
+import server/members
 import server/scenarios { TestClient }
+import server/test_db
+import ./database
+import ./main
 import ./scenes {
   add_engineer, invite, log_in, password_of, start_with_admin, try_log_in, with_server,
 }
@@ -103,4 +108,115 @@ fn play(history: [Step]) {
 test "an admin can remove just the engineers, and the admins who came before" (history: History) {
   set_time_limit(5m)
   with_server(() => play(history))
+}
+
+fn id_of(admin: TestClient, name: Str) -> Text {
+  listed = admin.get("/engineers")
+  for i in 0..listed.int_at("items.size") {
+    if listed.text_at("items.{i}.name") == name { return listed.text_at("items.{i}.id") }
+  }
+
+  panic("nobody has that name")
+}
+
+fn remove(admin: TestClient, name: Str) -> Int {
+  admin.delete("/engineers/{id_of(admin, name)}").status()
+}
+
+// Returns each name, and whether it's an admin's.
+fn everyone(admin: TestClient) -> List<Text> {
+  listed = admin.get("/engineers")
+  List.filled_by(Size(listed.int_at("items.size")), i => {
+    "{listed.text_at("items.{i}.name")} {listed.json_at("items.{i}.is_admin")}"
+  })
+}
+
+test "an earlier admin still invites and removes engineers, but can't touch a later admin" {
+  with_server(() => {
+    start_with_admin("admin2")
+    (admin, admin2) = (log_in("admin"), log_in("admin2"))
+    expect remove(admin, "admin2") == 403 and remove(admin2, "admin2") == 403
+    expect invite(admin, "admin2").status() == 409 and invite(admin, "ADMIN2").status() == 409
+    expect everyone(admin) == ["admin true", "admin2 true"]
+
+    ann = add_engineer(admin, "ann")
+    for name in ["admin", "admin2"] {
+      expect ann.delete("/engineers/{id_of(admin, name)}").status() == 403
+    }
+
+    roles =
+      ["admin", "admin2", "ann"].map(name => try_log_in(name, password_of(name)).int_at("role"))
+    expect roles == [1, 1, 0]
+    expect remove(admin, "ann") == 204
+  })
+}
+
+test "a name that's been used adds nobody, keeps its place, and doesn't come back" {
+  with_server(() => {
+    for name in ["b", "c", "admin"] { start_with_admin(name) }
+    expect remove(log_in("admin"), "b") == 403
+    c = log_in("c")
+    expect remove(c, "b") == 204 and remove(c, "admin") == 204
+
+    for name in ["admin", "Admin"] {
+      start_with_admin(name)
+      expect try_log_in(name, password_of(name)).status() == 401
+      expect everyone(c) == ["c true"]
+    }
+  })
+}
+
+test "an admin who's added after a removal still comes last" {
+  with_server(() => {
+    start_with_admin("b")
+    expect remove(log_in("b"), "admin") == 204
+    start_with_admin("c")
+    expect remove(log_in("b"), "c") == 403 and remove(log_in("c"), "b") == 204
+  })
+}
+
+test "a thief who takes the next admin's name only makes the owner choose another" {
+  with_server(() => {
+    thief = log_in("admin")
+    code = invite(thief, "admin2").text_at("code")
+    start_with_admin("admin2")
+    expect try_log_in("admin2", password_of("admin2")).status() == 401
+    expect scenes.try_join("admin2", code).status() == 204
+    expect everyone(thief) == ["admin true", "admin2 false"]
+
+    start_with_admin("unforeseen")
+    owner = log_in("unforeseen")
+    expect remove(owner, "admin") == 204 and remove(owner, "admin2") == 204
+  })
+}
+
+fn add_two_admins_as_an_older_build_did() {
+  with Db = db.open_from_settings(db.all_serializable()) {
+    members.add_admin_from_env("FIRST_NAME", "FIRST_PASSWORD", access.accounts, 1)
+    members.add_admin_from_env("SECOND_NAME", "SECOND_PASSWORD", access.accounts, 1)
+  }
+}
+
+// Those two are there before the server brings the database up to date.
+fn upgraded_main() -> u8 {
+  add_two_admins_as_an_older_build_did() catch _ { return 1 }
+  main.main()
+}
+
+test "the admins of an older build come before any who's added now" {
+  settings: [Str] = [
+    "FIRST_NAME=admin",
+    "FIRST_PASSWORD=admin has a long password",
+    "SECOND_NAME=admin2",
+    "SECOND_PASSWORD=admin2 has a long password",
+  ]
+  test_db.run(upgraded_main, database.Migrations.steps[..23], settings: settings, () => {
+    start_with_admin("admin2")
+    earlier = ["admin", "admin2"].map(name => log_in(name))
+    for admin in earlier { expect everyone(admin) == ["admin true", "admin2 true"] }
+
+    start_with_admin("admin3")
+    for admin in earlier { expect remove(admin, "admin3") == 403 }
+    for admin in earlier { expect remove(log_in("admin3"), admin.name) == 204 }
+  })
 }

@@ -138,6 +138,17 @@ pub Migrations is db.Schema {
       "review_stale_paths_again",
       "update path set review_at = now() where review_at is null",
     ),
+
+    // Its one row has the highest role that's been given. An older build gives every admin role 1.
+    db.step(
+      "create_admin_roles",
+      """
+        create table admin_roles (
+          is_the_row boolean primary key default true check (is_the_row),
+          highest bigint not null);
+        insert into admin_roles (highest) values (1)
+        """,
+    ),
   ]
 }
 

@@ -1,4 +1,4 @@
-// The admin invites engineers and removes them. Nobody signs up by themselves, since an account
+// An admin invites engineers and removes them. Nobody signs up by themselves, since an account
 // can change what steers production routing.
 import json { Json }
 import server/account { Password }
@@ -53,6 +53,7 @@ fn invite_engineer(admin: Admin, request: Request, invitation: Invitation) -> Re
   })
 }
 
+// This is 403 unless their role is below the caller's, as an earlier admin's is.
 fn remove_engineer(admin: Admin, edit tx: Tx, id: Str) {
   members.remove_account(edit tx, id, members.as_staff(admin), accounts)
 }

@@ -15,6 +15,7 @@ import server/password_reset
 import server/session
 import server/session_sql
 import ./access { accounts }
+import ./admins
 import ./agents
 import ./database
 import ./engineers
@@ -71,9 +72,7 @@ fn main() {
   // handler has checked is still true when it commits.
   var opened = db.open_from_settings(db.all_serializable())
   opened.migrate<database.Migrations>()
-  with Db = opened {
-    members.add_admin_from_env("ADMIN_NAME", "ADMIN_PASSWORD", accounts, access.admin_role)
-  }
+  with Db = opened { admins.add_from_settings() }
 
   cores.each(config.core_count(port), _ => {
     with Db = opened, session.Sessions = session_sql.in_db() {

@@ -16,9 +16,11 @@ pub fn add_routes(edit router: http.Router<Text>) {
   router.write("DELETE /sessions/:id", end_session)
 }
 
-// server/members slows a guesser down itself.
+// server/members slows a guesser down itself. The reply's role only says whether they're an admin.
 fn start_session(_: Anyone<NoLimit>, request: Request) -> Response {
-  members.log_in_by_name(request, accounts)
+  members.log_in(request, members.login_in(request, "name"), accounts, (_, member) => {
+    members.Member { ..member, role: min(member.role, access.admin_role) }.to_response()
+  })
 }
 
 fn end_this_session(engineer: Engineer, request: Request) -> Response {
