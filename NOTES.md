@@ -1,26 +1,7 @@
 # Notes
 
 ## Open questions about the spec
-- **What is the MTU when a probe vanished, and one at least as large arrived?** No number is then both
-  at least the one and below the other. The path shows no inferred MTU until a nightly pass drops one
-  of the two, and shows both sizes. So one lost packet can withhold a busy path's number for two days.
-- **What is a path?** The spec names no far end. Here it's one agent, one stack and a `target`, which
-  an agent may leave out. Its site is its agent's.
-- **When is a probe stale, and what does re-examining do?** Here it's stale after 24 hours. The
-  nightly pass drops the stale probes that later ones have overruled, as README.md says, and marks a
-  path stale if its last probe is. The service sends no probes itself.
-- **Should an engineer be able to dismiss a black hole?** Here only a probe clears one: one as large
-  that arrives, or one no larger that bounces. So a path that's no longer probed at that size stays on
-  the sheet. The alternative is a route that makes a path forget its probes.
-- **Is the MTU always at least the largest probe that ever arrived?** Here a stale arrival stops counting
-  once a probe no larger has failed, or if it's above its stack's MTU. Otherwise a path that shrank would
-  keep its old MTU for good.
-- **How many paths may an agent make?** Here any number, and none is ever removed. A sheet is built in
-  memory, so 250,000 suspect paths with the longest targets make it fail with 507 until it's filtered. The
-  alternative is a quota for each agent.
-- **Which paths are suspect?** Here, all that aren't healthy, and not only the black holes.
-- **Why does a layer have a byte count, if its tunnel type has one?** Here a layer takes its type's
-  overhead, unless it gives its own, as `gre:28` does.
+None.
 
 ## Rules that must always hold
 1. A stack's effective MTU is its link's MTU minus all of its layers' overheads. A stack that this
@@ -42,6 +23,17 @@
 10. A removed admin's sessions and password do nothing more, on any copy of the server.
 
 ## Other rules
+- A path is one agent, one stack and one `target`, which an agent may leave out. Its site is its agent's.
+- A probe is stale after 24 hours, and is then dropped only as README.md's table says. The MTU may therefore
+  be below the largest probe that ever arrived. The service sends no probes itself.
+- No MTU is shown while a vanished probe is no larger than one that arrived. The path shows both sizes until a
+  nightly pass drops one of them, so one lost packet can withhold a busy path's number for two days.
+- Only a probe clears a black hole: one as large that arrives, or one no larger that bounces. So a path that's
+  no longer probed at that size stays on the sheet.
+- Every path that isn't healthy is suspect, and not only the black holes.
+- An agent has no quota of paths. A sheet that's too large may be refused: 250,000 suspect paths with the
+  longest targets get 507 until they're filtered.
+- A layer takes its type's overhead, unless it gives its own byte count, as `gre:28` does.
 - Changing a tunnel type's overhead changes every stack that takes it, and is refused if that would
   leave any of them no room.
 - Probes still count after their stack is redefined, until a nightly pass drops them by its usual rule.
@@ -65,7 +57,9 @@
 - An invitation lasts a week and works once. Whoever holds its code can use it, including the admin who made it.
 - An engineer who forgets their password is removed and invited again. If an admin does, start the
   server with a new `ADMIN_NAME`.
+- An `ADMIN_NAME` is used up even if it added nobody because an engineer had that name. The name of an engineer
+  who's been removed is free, unless the server has been started with it.
 - Admins from before they were put in order can't remove each other, and any later one can remove them.
   An admin that one of those older builds adds still counts as one of them.
-- An agent's key works until it's revoked, even if the engineer who made it is removed. So after an
-  account is stolen, revoke the keys that list it as their `creator`.
+- An agent's key works until it's revoked, even if the engineer who made it is removed. The
+  accounts and invitations that a removed admin made stay valid too.

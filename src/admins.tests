@@ -7,7 +7,8 @@ import server/test_db
 import ./database
 import ./main
 import ./scenes {
-  add_engineer, invite, log_in, password_of, start_with_admin, try_log_in, with_server,
+  add_engineer, invite, log_in, make_key, password_of, probe, register, start_with_admin, try_join,
+  try_log_in, with_core_stack, with_key, with_server,
 }
 
 with scenarios
@@ -33,7 +34,6 @@ fn Team.add(edit self, name: Str, is_admin: Bool) {
   login = try_log_in(name, password_of(name))
   client = scenarios.as_user(name).with_login(login)
   @people.push(Person { id: login.text_at("id"), name, is_admin, client })
-  if is_admin { @used_names.push(name) }
 }
 
 fn Team.try_remove(edit self, by: Int, whom: Int) {
@@ -47,6 +47,7 @@ fn Team.play(edit self, step: Step) {
     :start(who) => {
       start_with_admin(who.name)
       if not @used_names.has(who.name) and @find(who.name) is none { @add(who.name, true) }
+      @used_names.push(who.name)
     }
     :invite(by, who) => {
       inviter = @people[@find(by.name) else return]
@@ -85,7 +86,7 @@ fn Team.expect_the_same(self) {
 }
 
 fn play(history: [Step]) {
-  var team = Team {}
+  var team = Team { used_names: ["admin"] }
   team.add("admin", true)
   for step in history {
     team.play(step)
@@ -108,6 +109,23 @@ fn play(history: [Step]) {
 test "an admin can remove just the engineers, and the admins who came before" (history: History) {
   set_time_limit(5m)
   with_server(() => play(history))
+}
+
+// Generated histories are short, so they seldom free a name and then start with it.
+test "the model holds when names pass between admins and engineers" {
+  with_server(() => play([
+    :invite(:admin, :bo),
+    :start(:bo),
+    :remove(:admin, :bo),
+    :start(:bo),
+    :invite(:admin, :cy),
+    :remove(:admin, :cy),
+    :start(:cy),
+    :remove(:cy, :admin),
+    :invite(:cy, :admin),
+    :start(:admin),
+    :remove(:admin, :cy),
+  ]))
 }
 
 fn id_of(admin: TestClient, name: Str) -> Text {
@@ -187,6 +205,10 @@ test "a thief who takes the next admin's name only makes the owner choose anothe
     start_with_admin("unforeseen")
     owner = log_in("unforeseen")
     expect remove(owner, "admin") == 204 and remove(owner, "admin2") == 204
+
+    // The name is used up, so a copy that's still set to it puts nobody above the owner.
+    start_with_admin("admin2")
+    expect everyone(owner) == ["unforeseen true"]
   })
 }
 
@@ -218,5 +240,44 @@ test "the admins of an older build come before any who's added now" {
     start_with_admin("admin3")
     for admin in earlier { expect remove(admin, "admin3") == 403 }
     for admin in earlier { expect remove(log_in("admin3"), admin.name) == 204 }
+  })
+}
+
+test "what a removed admin made stays valid, until README.md's steps find and end it" {
+  with_server(() => {
+    thief = with_core_stack()
+    (thief_id, ann) = (id_of(thief, "admin"), add_engineer(thief, "ann"))
+    agent_id = register(ann, "edge1", "ams").int_at("id")
+    honest_key = with_key("honest", make_key(ann, agent_id))
+
+    // The thief hides one key behind an account that they then remove.
+    mallory = add_engineer(thief, "mallory")
+    codes = ["trudy", "oscar"].map(name => invite(thief, name).text_at("code"))
+    makers = [thief, mallory, add_engineer(thief, "eve")]
+    stolen_keys = makers.map(maker => with_key("{maker.name}-key", make_key(maker, agent_id)))
+    expect remove(thief, "eve") == 204
+
+    start_with_admin("owner")
+    owner = log_in("owner")
+    expect remove(owner, "admin") == 204
+    expect mallory.get("/stacks").status() == 200 and try_join("trudy", codes[0]).status() == 204
+    for key in stolen_keys { expect probe(key, 1200, "arrived").status() == 201 }
+
+    expect everyone(owner)
+      == ["ann false", "mallory false", "trudy false", "oscar false", "owner true"]
+    expect owner.get("/engineers").json_at("items.3.has_joined") == "false"
+    for name in ["mallory", "trudy", "oscar"] { expect remove(owner, name) == 204 }
+
+    (team, keys) = (owner.get("/engineers"), owner.get("/agents/{agent_id}/keys"))
+    expect keys.text_at("items.1.creator") == thief_id
+    for i in 0..keys.int_at("items.size") {
+      if team.contains(keys.text_at("items.{i}.creator")) { continue }
+      expect owner.delete("/agents/{agent_id}/keys/{keys.text_at("items.{i}.id")}").status() == 204
+    }
+
+    expect mallory.get("/stacks").status() == 401 and try_join("oscar", codes[1]).status() == 403
+    expect try_log_in("trudy", password_of("trudy")).status() == 401
+    for key in stolen_keys { expect probe(key, 1200, "arrived").status() == 401 }
+    expect probe(honest_key, 1200, "arrived").status() == 201
   })
 }
