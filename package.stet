@@ -14,7 +14,7 @@ limits src/main.stet
   only src/tunnel_types may use src/stacks.recompute_those_using
   nobody may use db.unchecked
 
-  // A role is only given as the server starts. A route can't act on an account but by its caller's rank.
+  // A role is only given as the server starts, and no route can get past its caller's rank.
   only src/admins may use src/access.admin_roles, members.set_role, members.allowed_by_app
   only src/main may use src/admins.stet
 
