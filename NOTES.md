@@ -1,44 +1,60 @@
 # Notes
 
 ## Open questions about the spec
-None.
+- The retest ticket says that a path's `largest_arrived` "is null" when nothing arrived. A path's `evidence` has
+  always left out a field that has no value, and still does. Should it write nulls instead?
 
 ## Rules that must always hold
 1. A stack's effective MTU is its link's MTU minus all of its layers' overheads. A stack that this
    would leave with nothing is refused, however it would come about.
 2. A layer is accepted only if its tunnel type is declared and its byte count is a non-negative integer.
 3. A path's inferred MTU is at least the largest probe that arrived, and below the smallest that vanished.
-   Age alone never lifts either bound, except for an arrival that's too large for its stack.
+   Age alone never lifts either bound, except for an arrival that's too large for its stack. A retest that
+   finishes lifts the bounds of the probes from before it.
 4. A path is called a black hole only if a larger probe vanished with no error, and a smaller one on
    that same path arrived.
 5. A probe that was accepted counts toward its path, and is logged once even if it's sent again under
-   its idempotency key. Neither an agent's silence nor a smaller arrival clears a black hole.
-6. Only an agent's own live key logs probes for it, and that key can do nothing else.
-7. Only a signed-in engineer sees or changes definitions and paths. A session that's been ended does
-   nothing more, and nobody sees or ends someone else's. A session alone, without its password, can't make
-   an invitation or a key.
+   its idempotency key. An agent's silence never clears a black hole, and nor does a smaller arrival, except by
+   finishing a retest.
+6. Only an agent's own live key logs probes for it or reads its wanted probes, and that key can do nothing else.
+7. Only a signed-in engineer sees or changes definitions, paths and retests. A session that's been ended
+   does nothing more, and nobody sees or ends someone else's. A session alone, without its password, can't
+   make an invitation or a key.
 8. No cell of the sheet runs as a formula.
 9. The newest admin can always shut out every earlier one, and no earlier admin can remove a later one or
    take over their account.
 10. A removed admin's sessions and password do nothing more, on any copy of the server.
+11. A retest sets earlier probes aside only by finishing, on probes logged after it opened, and no pass brings
+    them back. Opening one, cancelling one or leaving one unanswered never changes a path's status or MTU.
+12. An agent that logs what it's asked for always finishes the retest, and is never asked for more than the
+    stack's MTU.
+13. An agent sees nothing of another agent's retests.
+14. A path has at most one open retest. Only an engineer, or a change to its stack's effective MTU, cancels it,
+    and such a change always does. A retest that has ended never changes.
 
 ## Other rules
 - A path is one agent, one stack and one `target`, which an agent may leave out. Its site is its agent's.
 - A probe is stale after 24 hours, and is then dropped only as README.md's table says. The MTU may therefore
   be below the largest probe that ever arrived. The service sends no probes itself.
 - No MTU is shown while a vanished probe is no larger than one that arrived. The path shows both sizes until a
-  nightly pass drops one of them, so one lost packet can withhold a busy path's number for two days.
-- Only a probe clears a black hole: one as large that arrives, or one no larger that bounces. So a path that's
-  no longer probed at that size stays on the sheet.
+  nightly pass drops one of them or a retest finishes, so one lost packet can withhold a busy path's number for
+  two days.
+- Only probes clear a black hole: one as large that arrives, one no larger that bounces, or those of a retest
+  that finishes. So a path that's no longer probed at that size stays on the sheet until it's retested.
+- All of a retest's probes count when it finishes, however old they are. The next pass may then drop stale ones.
+- A retest's `reason` has up to 255 characters, and is kept and compared as it's spelled. The filters of
+  `GET /retests` can be repeated, and a blank one or a misspelled `state` gets 400.
+- Of the retests that one request opens, the first in `path_ids` counts as the oldest.
 - Every path that isn't healthy is suspect, and not only the black holes.
 - An agent has no quota of paths. A sheet that's too large may be refused: 250,000 suspect paths with the
   longest targets get 507 until they're filtered.
 - A layer takes its type's overhead, unless it gives its own byte count, as `gre:28` does.
 - Changing a tunnel type's overhead changes every stack that takes it, and is refused if that would
   leave any of them no room.
-- Probes still count after their stack is redefined, until a nightly pass drops them by its usual rule.
+- Probes still count after their stack is redefined, until a nightly pass drops them by its usual rule or a
+  retest finishes.
 - A tunnel type can't be removed while a stack uses it, nor a stack once a probe has crossed it.
-  Agents, paths and probes are never removed. To retire an agent, revoke its keys.
+  Agents, paths, probes and retests are never removed. To retire an agent, revoke its keys.
 - A probe's idempotency key never expires on its path, and holds across all of its agent's keys. Another
   probe under that key gets 409. A repeat's `path_status` may be the first reply's or the current one.
 - A probe's time is when the server logged it.
