@@ -1,5 +1,6 @@
 // Who is calling, and which rows they may reach. A statement takes each table from one of these
 // functions, so a handler has to show its caller to get at any row.
+import error
 import sql
 import server/api_keys_sql
 import server/auth
@@ -19,6 +20,12 @@ pub const accounts = members_sql.Accounts {
 
 // Someone with a session. Engineers are one team, and share every definition and path.
 pub type Engineer = SignedIn<Text>
+
+// Fails with 401 if they've just been removed.
+pub fn name_of(edit tx: Tx, engineer: Engineer) -> Text {
+  tx.one<Text>("select name from {members_sql.member_names()} member where id = {engineer.id}")
+    else fail error.new(401)
+}
 
 // An engineer who also invites and removes the others, and can remove earlier admins.
 pub type Admin = Staff<Text>
@@ -96,6 +103,23 @@ pub type Probes {}
 Probes is tables.Shared { name = "probe" }
 
 pub fn probes(_: Engineer) -> sql.Rows<Probes> { Probes.rows().read_only() }
+
+pub type Retests {}
+
+Retests is tables.Shared {
+  name = "retest"
+  fixed = [
+    "path_id", "agent_id", "stack", "stack_mtu", "reason", "opened_by", "opened_at",
+    "last_earlier_probe", "before_status", "before_mtu",
+  ]
+}
+
+pub Retests is row_ids.Table {
+  Key = Int
+  fn column() -> row_ids.Column { Retests.whole().ids_in("id") }
+}
+
+pub fn retests(_: Engineer) -> sql.Writable<Retests, sql.Everyone> { Retests.rows() }
 
 // ## What an agent reaches
 // It may read the stacks, and write only its own paths and their probes.

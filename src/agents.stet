@@ -13,6 +13,7 @@ import server/owned
 import server/row_ids { Id }
 import server/verbs { Verbs }
 import ./access { Agents, Engineer, accounts }
+import ./units { Label }
 
 pub fn add_routes(edit router: http.Router<Text>) {
   router.read("GET /agents", list_agents)
@@ -21,9 +22,6 @@ pub fn add_routes(edit router: http.Router<Text>) {
   router.with(members.slow, group => group.write("POST /agents/:id/keys", add_key))
   router.write("DELETE /agents/:id/keys/:key_id", revoke_key)
 }
-
-type Label = Text
-  where not it.is_blank() and it.char_count() <= 255, "must have 1 to 255 characters"
 
 data Agent is Json, Row { id: Id<Agents>, host: Text, site: Text }
 

@@ -149,6 +149,37 @@ pub Migrations is db.Schema {
         insert into admin_roles (highest) values (1)
         """,
     ),
+
+    // A retest repeats its path's agent and stack, which never change, to be found by either.
+    db.step(
+      "create_retest",
+      """
+        create table retest (
+          id bigserial primary key,
+          path_id bigint not null references path,
+          agent_id bigint not null,
+          stack text not null,
+          stack_mtu bigint not null,
+          reason text not null,
+          opened_by text not null,
+          opened_at timestamptz not null,
+          last_earlier_probe bigint not null,
+          before_status text not null,
+          before_mtu bigint,
+          state text not null check (state in ('open', 'finished', 'cancelled')),
+          wanted_size bigint check (wanted_size between 1 and stack_mtu),
+          ended_at timestamptz,
+          after_status text,
+          after_mtu bigint,
+          check ((state = 'open') = (wanted_size is not null)),
+          check ((state = 'open') = (ended_at is null)),
+          check ((state = 'finished') = (after_status is not null)));
+        comment on column retest.last_earlier_probe is 'Its probes are those with a higher id';
+        create unique index one_open_retest on retest (path_id) where state = 'open';
+        create index retest_by_path on retest (path_id, id);
+        create index retest_by_reason on retest (reason, id)
+        """,
+    ),
   ]
 }
 

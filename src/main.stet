@@ -22,6 +22,7 @@ import ./engineers
 import ./nightly
 import ./paths
 import ./probes
+import ./retests
 import ./sessions
 import ./stacks
 import ./suspects
@@ -51,6 +52,7 @@ fn add_routes(edit router: http.Router<Text>) {
   agents.add_routes(edit router)
   paths.add_routes(edit router)
   probes.add_routes(edit router)
+  retests.add_routes(edit router)
   router.background(nightly.run)
   suspects.add_routes(edit router)
   router.health("/healthz", () => true)

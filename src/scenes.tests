@@ -129,6 +129,15 @@ pub fn with_four_paths() -> TestClient {
   admin
 }
 
+pub fn open_retests(engineer: TestClient, path_ids: List<Int>, reason: Str = "CHG-1") -> Reply {
+  engineer.post("/retests", json.object().put("path_ids", path_ids).put("reason", reason).finish())
+}
+
+// Returns one field of each item in a list.
+pub fn column_of(page: Reply, field: Str) -> List<Text> {
+  List.filled_by(Size(page.int_at("items.size")), i => page.text_at("items.{i}.{field}"))
+}
+
 // Returns the ids of the paths that a query string finds.
 pub fn found(engineer: TestClient, query: Str) -> List<Int> {
   page = engineer.get("/paths?{query}")

@@ -6,6 +6,10 @@ pub type PacketSize = Int where it >= 1
 // The bytes that a tunnel's headers add to each packet.
 pub type Overhead = Int where it >= 0
 
+// A host, a site or a retest's reason.
+pub type Label = Text
+  where not it.is_blank() and it.char_count() <= 255, "must have 1 to 255 characters"
+
 // What a tunnel type or a stack is called. It fits in a URL as it is, and never has a colon.
 pub type Name = Text
   where is_name(it), "must be 1 to 64 letters, digits or . _ -, and start with a letter or digit"
