@@ -180,8 +180,23 @@ pub Migrations is db.Schema {
         create index retest_by_reason on retest (reason, id)
         """,
     ),
+    db_rules.on_update("ended_retest_never_changes", "retest", "old.state = 'open'"),
+    db.step("cancel_retests_on_new_mtu", cancel_retests_on_new_mtu),
   ]
 }
+
+// A retest's search starts from its stack's MTU. This is a trigger, so that it covers every way
+// that the MTU can change.
+const cancel_retests_on_new_mtu: Sql = """
+  create function cancel_retests() returns trigger language plpgsql as $$
+  begin
+    update retest set state = 'cancelled', wanted_size = null, ended_at = now()
+    where stack = new.name and state = 'open';
+    return null;
+  end $$;
+  create trigger cancel_retests after update on stack
+  for each row when (new.effective_mtu <> old.effective_mtu) execute function cancel_retests()
+  """
 
 // ## Keeping a path's evidence equal to that of its probes
 // These check each change, so that a new probe costs the same however many came before it. They're

@@ -7,8 +7,8 @@ import server/test_db
 import ./inference { Status }
 import ./main
 import ./scenes {
-  add_agent, first_admin, found, log_in, make_key, probe, skip_to, with_core_stack, with_key,
-  with_server,
+  add_agent, first_admin, found, log_in, make_key, open_retests, probe, skip_to, with_core_stack,
+  with_key, with_server,
 }
 
 with scenarios
@@ -159,6 +159,17 @@ test "the database never changes or removes a probe" {
   with_a_black_hole(() => {
     expect not commits(["update probe set outcome = 'arrived' where id = 4"])
     expect not commits(["delete from probe where id = 4"])
+  })
+}
+
+test "the database cancels a retest whatever changes the MTU, and never changes it after that" {
+  with_a_black_hole(() => {
+    admin = log_in("admin")
+    _ = open_retests(admin, [1])
+    expect not commits(["update retest set wanted_size = 1401"])
+    expect commits(["update stack set link_mtu = 1501, effective_mtu = 1401"])
+    expect admin.get("/retests").text_at("items.0.state") == "cancelled"
+    expect not commits(["update retest set state = 'open', wanted_size = 68, ended_at = null"])
   })
 }
 

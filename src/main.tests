@@ -1,4 +1,5 @@
 // Tests of the whole server. Each feature's own are beside its module.
+import json
 import keys { FakeKeys }
 import server/access_test { Customer }
 import server/scenarios { TestClient, as_user, kill, start, wait }
@@ -14,7 +15,9 @@ with Keys, KeyChecks = FakeKeys.with_keys([("DATABASE_URL", "".bytes)])
 
 fn set_up_team(name: Str) -> Customer {
   admin = log_in("admin")
-  engineer = add_engineer(admin, name)
+  password = password_of(name)
+  same_password = json.object().put("old_password", password).put("new_password", password).finish()
+  engineer = as_user(name).with_login(add_engineer(admin, name).put("/password", same_password))
   _ = log_in(name)
   _ = declare(engineer, name, 24)
   _ = declare(engineer, "{name}-unused", 24)

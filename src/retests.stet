@@ -1,4 +1,4 @@
-// Engineers open retests of paths, and see how they came out.
+// Engineers open and cancel retests of paths, and see how they came out.
 import error
 import json { Json }
 import sql { Row }
@@ -15,6 +15,7 @@ import ./units { Label, PacketSize }
 pub fn add_routes(edit router: http.Router<Text>) {
   router.read("GET /retests", list_retests)
   router.change("POST /retests", add_retests)
+  router.change("DELETE /retests/:id", cancel_retest)
 }
 
 pub type State = open | finished | cancelled
@@ -170,4 +171,19 @@ fn find_paths(engineer: Engineer, edit tx: Tx, ids: [Int]) -> List<PathNow> {
   }
 
   paths
+}
+
+// ## Cancelling
+// A trigger in database.stet also does this, when a stack's MTU changes.
+
+fn cancel_retest(engineer: Engineer, edit tx: Tx, id: Int) {
+  retests = access.retests(engineer)
+  if error.found(tx.one<State>("select state from {retests} where id = {id}")) != :open {
+    fail error.conflict("that retest has already ended", code: "ended")
+  }
+
+  tx.must_change("""
+    update {retests} set state = 'cancelled', wanted_size = null, ended_at = {Clock.now()}
+    where id = {id}
+    """)
 }

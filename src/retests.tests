@@ -1,7 +1,10 @@
 import keys { FakeKeys }
 import tasks
 import server/scenarios { TestClient }
-import ./scenes { add_engineer, column_of, open_retests, with_four_paths, with_server }
+import server/test_db
+import ./scenes {
+  add_engineer, column_of, open_retests, skip, log_in, with_four_paths, with_server,
+}
 
 with scenarios
 with Keys, KeyChecks = FakeKeys.with_keys([("DATABASE_URL", "".bytes)])
@@ -74,5 +77,80 @@ test "of two requests at once for the same path, one opens all of its retests an
     statuses = (replies[0].status(), replies[1].status())
     expect statuses is (201, 409) | (409, 201)
     expect retested(admin, "") == ["2", if statuses.0 == 201 { "1" } else { "3" }]
+  })
+}
+
+fn states(engineer: TestClient) -> List<Text> {
+  column_of(engineer.get("/retests"), "state").reversed()
+}
+
+test "any engineer can cancel an open retest, once, which frees its path for another" {
+  with_server(() => {
+    admin = with_four_paths()
+    paths = admin.get("/paths").body
+    _ = open_retests(admin, [2, 4])
+    ann = add_engineer(admin, "ann")
+    expect ann.delete("/retests/1").status() == 204 and states(ann) == ["cancelled", "open"]
+
+    cancelled = ann.get("/retests?state=cancelled")
+    expect cancelled.json_at("items.0.after") == "null"
+    expect cancelled.text_at("items.0.ended_at").starts_with("2027-03-01T09:")
+    expect ann.delete("/retests/1").status() == 409
+    expect ann.delete(each("/retests/3", "/retests/x")).status() == 404
+    expect ann.get("/retests?state=cancelled").body == cancelled.body
+
+    expect ann.delete("/retests/2").status() == 204 and admin.get("/paths").body == paths
+    expect open_retests(ann, [2]).status() == 201
+  })
+}
+
+test "a change to a stack's MTU cancels its open retests, and no other stack's" {
+  with_server(() => {
+    admin = with_four_paths()
+    _ = open_retests(admin, [1, 2, 3, 4])
+    _ = admin.delete("/retests/4")
+    already_ended = admin.get("/retests?path_id=4").body
+    (route, change) = each(
+      ("/stacks/core", `{"link_mtu":1501,"layers":["ipsec","gre"]}`),
+      ("/stacks/core", `{"link_mtu":1500,"layers":["ipsec","gre:25"]}`),
+      ("/tunnel-types/ipsec", `{"overhead":77}`),
+    )
+    expect admin.put(route, change).status() == 200
+    expect states(admin) == ["cancelled", "open", "cancelled", "cancelled"]
+    expect admin.get("/retests?path_id=1").text_at("items.0.ended_at").starts_with("2027-03-01T09:")
+    expect admin.get("/retests?path_id=4").body == already_ended
+  })
+}
+
+test "neither time nor a change that leaves the MTU as it was cancels a retest" {
+  with_server(() => {
+    admin = with_four_paths()
+    _ = open_retests(admin, [1])
+    for (route, change, status) in [
+      ("/stacks/core", `{"link_mtu":1504,"layers":["gre:28","ipsec"]}`, 200),
+      ("/tunnel-types/gre", `{"overhead":30}`, 200),
+      ("/tunnel-types/ipsec", `{"overhead":76}`, 200),
+      ("/tunnel-types/ipsec", `{"overhead":1500}`, 400),
+    ] {
+      expect admin.put(route, change).status() == status
+    }
+
+    skip(400 * 24h)
+    expect states(log_in("admin")) == ["open"]
+  })
+}
+
+test "a retest that's opened as its stack changes is cancelled, or else has the new MTU" {
+  with_server(() => {
+    admin = with_four_paths()
+    replies = simulate(only: [], () => tasks.map_index(2, i => {
+      if i == 0 { return open_retests(admin, [1]) }
+      admin.put("/stacks/core", `{"link_mtu":1460,"layers":["ipsec","gre"]}`)
+    }))
+
+    expect replies[0].status() == 201 and replies[1].status() == 200
+
+    saved = test_db.rows("select state, stack_mtu from retest")
+    expect saved == [[some("cancelled"), some("1400")]] or saved == [[some("open"), some("1360")]]
   })
 }
