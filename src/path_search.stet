@@ -9,7 +9,7 @@ import ./access { Engineer }
 import ./inference { Evidence, Status }
 import ./units { PacketSize }
 
-pub data PathRow is Json, Row {
+pub data PathRow is Row {
   id: Int,
   site: Text,
   host: Text,
@@ -20,7 +20,10 @@ pub data PathRow is Json, Row {
   evidence: Evidence,
   last_probe_at: Moment,
   is_stale: Bool,
+  retest: Text?,  // the reason of its open retest
 }
+
+pub PathRow is Json { writes_null = true }
 
 // The inferred MTU isn't stored, so that it can't fall behind a change to the stack.
 pub fn PathRow.inferred_mtu(self) -> PacketSize? { @evidence.inferred_mtu(@stack_mtu) }
@@ -31,10 +34,11 @@ pub fn all_paths(engineer: Engineer) -> sql.Rows<PathRow> {
       path.id, agent.site, agent.host, path.target, path.stack, stack.effective_mtu as stack_mtu,
       path.status, path.smallest_arrived, path.largest_arrived, path.smallest_bounced,
       path.smallest_vanished, path.largest_missing, path.last_probe_at,
-      path.review_at is null as is_stale
+      path.review_at is null as is_stale, retest.reason as retest
     from {access.paths(engineer)}
     join {access.agents(engineer)} on agent.id = path.agent_id
     join {access.stacks(engineer)} on stack.name = path.stack
+    left join {access.retests(engineer)} on retest.path_id = path.id and retest.state = 'open'
     """
 }
 
@@ -107,6 +111,7 @@ fn table_for(engineer: Engineer, name: Str) -> db_query.Table {
         column("largest_missing", :int),
         column("last_probe_at", :time),
         column("is_stale", :bool),
+        column("retest", :text),
       ],
       rule: filters.everything(),
       relations: [db_query.relation("probes", "id", "probes", "path_id")],

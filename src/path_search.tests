@@ -1,6 +1,6 @@
 import keys { FakeKeys }
 import server/scenarios
-import ./scenes { found, with_four_paths, with_server }
+import ./scenes { found, open_retests, with_four_paths, with_server }
 
 with scenarios
 with Keys, KeyChecks = FakeKeys.with_keys([("DATABASE_URL", "".bytes)])
@@ -68,6 +68,25 @@ test "a sorted list comes a page at a time" {
     admin = with_four_paths()
     query = "sort=status,-id&limit=3"
     expect found(admin, query) == [4, 2, 1]
+    expect found(admin, "{query}&after={admin.get("/paths?{query}").text_at("next")}") == [3]
+  })
+}
+
+test "a path shows the reason of its open retest, and is found and sorted by that" {
+  with_server(() => {
+    admin = with_four_paths()
+    _ = open_retests(admin, [2, 3], "CHG-1")
+    for id in [1, 2] { _ = admin.delete("/retests/{id}") }
+    _ = open_retests(admin, [4, 2], "CHG-2")
+    expect [1, 2, 3, 4].map(id => admin.get("/paths/{id}").json_at("retest"))
+      == ["null", `"CHG-2"`, "null", `"CHG-2"`]
+
+    expect found(admin, "") == [1, 2, 3, 4]
+    expect found(admin, filtered(`retest = "CHG-2"`)) == [2, 4]
+    expect found(admin, filtered("retest = null")) == [1, 3]
+
+    query = "sort=retest,id&limit=3"
+    expect found(admin, query) == [2, 4, 1]
     expect found(admin, "{query}&after={admin.get("/paths?{query}").text_at("next")}") == [3]
   })
 }

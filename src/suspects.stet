@@ -27,6 +27,7 @@ fn export_suspects(engineer: Engineer, search: Search) -> http.Response {
   sheet.write_row([
     "path_id", "site", "host", "target", "stack", "status", "stack_mtu", "inferred_mtu",
     "largest_arrived", "smallest_bounced", "smallest_vanished", "last_probe_at", "is_stale",
+    "retest",
   ])
 
   Search { ..search, sort }.each_batch(engineer, is_suspect, batch => {
@@ -51,6 +52,7 @@ fn cells_of(path: PathRow) -> List<Text> {
     size_cell(path.evidence.smallest_vanished),
     "{path.last_probe_at}",
     "{path.is_stale}",
+    path.retest else "",
   ]
 }
 

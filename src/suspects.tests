@@ -1,7 +1,8 @@
 import keys { FakeKeys }
 import server/scenarios { TestClient, anonymous }
 import ./scenes {
-  add_agent, define, log_in, probe, skip_to, with_core_stack, with_four_paths, with_server,
+  add_agent, define, log_in, open_retests, probe, skip_to, with_core_stack, with_four_paths,
+  with_server,
 }
 
 with scenarios
@@ -45,13 +46,14 @@ test "each column has what its heading says, for a stale path and a fresh one" {
     _ = probe(agent, 1450, "vanished", target: "lhr")
 
     admin = log_in("admin")
+    _ = open_retests(admin, [1])
     times = [1, 2].map(id => admin.get("/paths/{id}").text_at("last_probe_at"))
     expect times[0].starts_with("2027-03-01T09:") and times[1].starts_with("2027-03-03T03:")
     expect csv.rows(admin.get("/suspects.csv").body, ',').map(row => row.join("|")) == [
       "path_id|site|host|target|stack|status|stack_mtu|inferred_mtu|"
-        + "largest_arrived|smallest_bounced|smallest_vanished|last_probe_at|is_stale",
-      "1|ams|edge1|fra|core|black_hole|1400|1200|1200|1390|1300|{times[0]}|true",
-      "2|ams|edge1|lhr|core|black_hole|1400|1400|1250||1450|{times[1]}|false",
+        + "largest_arrived|smallest_bounced|smallest_vanished|last_probe_at|is_stale|retest",
+      "1|ams|edge1|fra|core|black_hole|1400|1200|1200|1390|1300|{times[0]}|true|CHG-1",
+      "2|ams|edge1|lhr|core|black_hole|1400|1400|1250||1450|{times[1]}|false|",
     ]
     expect exported_ids(admin, "is_stale=true") == ["1"]
     expect exported_ids(admin, "is_stale=false") == ["2"]
@@ -137,13 +139,15 @@ test "no name runs as a formula, and an address is never marked" (spelling: Spel
   with_server(() => {
     admin = with_core_stack()
     _ = probe(add_agent(admin, name, name), 1300, "vanished", target: name)
+    _ = open_retests(admin, [1], name)
     row = exported(admin, "")[0]
+    expect csv.unescape_formula(row[13]) == name
     expect row[1..4].all(cell => csv.unescape_formula(cell) == name)
 
     // A spreadsheet that's set to another separator splits the cells differently.
     for cell in row { expect not cell.split_in(ascii_set(",;\n")).any(could_run) }
     if spelling.all(piece => piece is :cell | :number | :dot | :colon | :slash) {
-      expect row[2] == name and row[3] == name
+      expect row[2] == name and row[3] == name and row[13] == name
     }
   })
 }
