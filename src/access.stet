@@ -31,12 +31,20 @@ pub fn name_of(edit tx: Tx, engineer: Engineer) -> Text {
 pub type Admin = Staff<Text>
 pub const admin_role = 1  // the lowest that an admin has
 
-// An agent with a live key. Revoking the key waits for the request's transaction.
+// An agent with a live key.
 pub check ProbeAgent { pub readonly id: Int }
 
-// Fails with 401 for anyone else.
+// Fails with 401 for anyone else. Revoking the key waits for the request's transaction.
 pub fn probe_agent(edit tx: Tx, caller: SignedIn<Text>) -> ProbeAgent {
-  device_id = api_keys_sql.lock_device(edit tx, caller)
+  agent_with(api_keys_sql.lock_device(edit tx, caller))
+}
+
+// The same, for a route that saves nothing.
+pub fn reading_agent(caller: SignedIn<Text>) -> ProbeAgent {
+  agent_with(api_keys_sql.device_of(caller))
+}
+
+fn agent_with(device_id: Str) -> ProbeAgent {
   ProbeAgent { id: device_id.to_int() else panic("a key's device is always an agent's id") }
 }
 
@@ -109,8 +117,8 @@ pub type Retests {}
 Retests is tables.Shared {
   name = "retest"
   fixed = [
-    "path_id", "agent_id", "stack", "stack_mtu", "reason", "opened_by", "opened_at",
-    "last_earlier_probe", "before_status", "before_mtu",
+    "path_id", "agent_id", "place_in_queue", "stack", "stack_mtu", "reason", "opened_by",
+    "opened_at", "last_earlier_probe", "before_status", "before_mtu",
   ]
 }
 
@@ -122,7 +130,7 @@ pub Retests is row_ids.Table {
 pub fn retests(_: Engineer) -> sql.Writable<Retests, sql.Everyone> { Retests.rows() }
 
 // ## What an agent reaches
-// It may read the stacks, and write only its own paths and their probes.
+// It may read the stacks, and write only its own paths, their probes and their open retests.
 
 pub fn ProbeAgent.stacks(self) -> sql.Rows<Stacks> { Stacks.rows().read_only() }
 
@@ -132,6 +140,10 @@ pub fn ProbeAgent.paths(self) -> sql.Writable<Paths, sql.Everyone> {
 
 pub fn ProbeAgent.probes(self) -> sql.Writable<Probes, sql.Everyone> {
   Probes.rows().restrict_to("exists (select 1 from {@paths()} where path.id = probe.path_id)")
+}
+
+pub fn ProbeAgent.open_retests(self) -> sql.Writable<Retests, sql.Everyone> {
+  Retests.rows().restrict_to("agent_id = {@id}").where("state = 'open'")
 }
 
 // ## What the nightly pass reaches

@@ -158,6 +158,7 @@ pub Migrations is db.Schema {
           id bigserial primary key,
           path_id bigint not null references path,
           agent_id bigint not null,
+          place_in_queue bigint not null,
           stack text not null,
           stack_mtu bigint not null,
           reason text not null,
@@ -176,6 +177,7 @@ pub Migrations is db.Schema {
           check ((state = 'finished') = (after_status is not null)));
         comment on column retest.last_earlier_probe is 'Its probes are those with a higher id';
         create unique index one_open_retest on retest (path_id) where state = 'open';
+        create unique index retest_queue on retest (agent_id, place_in_queue) where state = 'open';
         create index retest_by_path on retest (path_id, id);
         create index retest_by_reason on retest (reason, id)
         """,

@@ -27,6 +27,7 @@ import ./sessions
 import ./stacks
 import ./suspects
 import ./tunnel_types
+import ./wanted_probes
 
 // An invitation or a key outlasts the session that asks for it. So the request has to give its
 // caller's password too, or ending a stolen session wouldn't shut the thief out.
@@ -53,6 +54,7 @@ fn add_routes(edit router: http.Router<Text>) {
   paths.add_routes(edit router)
   probes.add_routes(edit router)
   retests.add_routes(edit router)
+  wanted_probes.add_routes(edit router)
   router.background(nightly.run)
   suspects.add_routes(edit router)
   router.health("/healthz", () => true)

@@ -33,8 +33,11 @@ fn set_up_team(name: Str) -> Customer {
     people: [engineer, agent],
     staff: [admin],
     staff_only: ["/engineers/*"],
-    refused: [(agent, "/* except /probes /login /join /healthz"), (engineer, "/probes")]
-      + shut_out(admin, engineer).map(client => (client, "/* except /login /join /healthz")),
+    refused: [
+      (agent, "/* except /probes /wanted-probes /login /join /healthz"),
+      (engineer, "/probes"),
+      (engineer, "/wanted-probes"),
+    ] + shut_out(admin, engineer).map(client => (client, "/* except /login /join /healthz")),
   }
 }
 

@@ -93,6 +93,7 @@ data Opened is Json { items: List<Retest> }
 data NewRetest is Row {
   path_id: Int,
   agent_id: Int,
+  place_in_queue: Int,
   stack: Text,
   stack_mtu: PacketSize,
   reason: Text,
@@ -119,6 +120,7 @@ fn add_retests(engineer: Engineer, edit tx: Tx, opening: Opening) -> Created<Ope
     paths.map(path => NewRetest {
       path_id: path.id,
       agent_id: path.agent_id,
+      place_in_queue: path.place_in_queue,
       stack: path.stack,
       stack_mtu: path.stack_mtu,
       reason: opening.reason,
@@ -143,6 +145,7 @@ data PathNow is Row {
   status: Status,
   evidence: Evidence,
   last_probe: Int,
+  place_in_queue: Int,  // that a new retest would get, behind its agent's open ones
 }
 
 // Returns the paths in the order given, or fails with 400 if an id is unknown or repeated.
@@ -150,7 +153,11 @@ fn find_paths(engineer: Engineer, edit tx: Tx, ids: [Int]) -> List<PathNow> {
   found = tx.all<PathNow>("""
     select path.*, stack.effective_mtu as stack_mtu,
       (select coalesce(max(id), 0) from {access.probes(engineer)} where path_id = path.id)
-        as last_probe
+        as last_probe,
+      (select coalesce(max(place_in_queue), 0) from {access.retests(engineer)}
+        where agent_id = path.agent_id and state = 'open')
+        + row_number() over (partition by agent_id order by array_position({ids}::int8[], path.id))
+        as place_in_queue
     from {access.paths(engineer)}
     join {access.stacks(engineer)} on stack.name = path.stack
     where path.id = any({ids})
