@@ -12,6 +12,7 @@ limits src/main.stet
   only src/agents, src/path_search, src/paths, src/retests, src/stacks, src/tunnel_types may use src/access.agents, src/access.layers, src/access.paths, src/access.probes, src/access.retests, src/access.stacks, src/access.tunnel_types
   only src/paths, src/suspects may use src/path_search.stet
   only src/tunnel_types may use src/stacks.recompute_those_using
+  only src/probes may use src/wanted_probes.advance
   nobody may use db.unchecked
 
   // A role is only given as the server starts, and no route can get past its caller's rank.

@@ -184,6 +184,16 @@ pub Migrations is db.Schema {
     ),
     db_rules.on_update("ended_retest_never_changes", "retest", "old.state = 'open'"),
     db.step("cancel_retests_on_new_mtu", cancel_retests_on_new_mtu),
+    db.step(
+      "add_path_last_set_aside",
+      """
+        alter table path add column last_set_aside bigint not null default 0;
+        comment on column path.last_set_aside is 'Only probes with a higher id can count'
+        """,
+    ),
+
+    // An older build's pass would be refused on a path whose retest has set probes aside.
+    db.step("start_afresh_after_a_retest", evidence_follows_retests),
   ]
 }
 
@@ -272,10 +282,7 @@ const evidence_follows_probes: Sql = """
   deferrable initially deferred for each row execute function evidence_follows_probes()
   """
 
-// A path starts with no evidence. An update that clears or puts off its review is a nightly pass,
-// and has to count exactly the 24 hours up to the last probe, and the earlier probes that
-// aging.stet keeps. Any other adds that probe to what was there, which changes nothing if it's been
-// counted already.
+// This one is replaced in turn.
 const evidence_follows_counted_probes: Sql = """
   create or replace function evidence_follows_probes() returns trigger language plpgsql as $$
   declare
@@ -311,6 +318,78 @@ const evidence_follows_counted_probes: Sql = """
         when 'bounced' then arrived_since >= size
         else arrived_since >= size or bouncing_since <= size end is not true
       having new.last_probe_at = old.last_probe_at;
+    else
+      select array[
+        least(old.smallest_arrived, case outcome when 'arrived' then size end),
+        greatest(old.largest_arrived, case outcome when 'arrived' then size end),
+        least(old.smallest_bounced, case outcome when 'bounced' then size end),
+        least(old.smallest_vanished, case outcome when 'vanished' then size end),
+        case
+          when outcome = 'vanished' then greatest(old.largest_missing, size)
+          when outcome = 'bounced' or size < old.largest_missing then old.largest_missing end]
+      into expected
+      from (select * from probe where path_id = new.id order by id desc limit 1) latest
+      where logged_at = new.last_probe_at;
+    end if;
+
+    if expected is distinct from array[new.smallest_arrived, new.largest_arrived,
+        new.smallest_bounced, new.smallest_vanished, new.largest_missing] then
+      raise 'the evidence of path % does not follow from its probes', new.id;
+    end if;
+    return null;
+  end $$
+  """
+
+// A path starts with no evidence. An update that sets probes aside has to come with the retest that
+// it finishes, and to count all of that retest's probes. One that clears or puts off the path's
+// review is a nightly pass. Of the probes that aren't set aside, it has to count exactly the 24
+// hours up to the last, and the earlier ones that aging.stet keeps. Any other update adds the last
+// probe to what was there, which changes nothing if it's been counted already.
+const evidence_follows_retests: Sql = """
+  create or replace function evidence_follows_probes() returns trigger language plpgsql as $$
+  declare
+    expected bigint[];
+    is_finishing boolean = new.last_set_aside <> coalesce(old.last_set_aside, 0);
+  begin
+    if is_finishing then
+      perform from retest where path_id = new.id and state = 'finished'
+      having max(last_earlier_probe) = new.last_set_aside;
+      if not found then
+        raise 'no finished retest sets aside those probes of path %', new.id;
+      end if;
+    end if;
+
+    if tg_op = 'INSERT' then
+      expected = array[null, null, null, null, null];
+    elsif is_finishing or old.review_at < coalesce(new.review_at, 'infinity') then
+      select array[
+        min(size) filter (where outcome = 'arrived'),
+        max(size) filter (where outcome = 'arrived'),
+        min(size) filter (where outcome = 'bounced'),
+        min(size) filter (where outcome = 'vanished'),
+        max(size) filter (where outcome = 'vanished' and size > arrived_since)]
+      into expected
+      from (
+        select *,
+          min(size) filter (where outcome <> 'arrived') over since as failed_since,
+          min(size) filter (where outcome = 'bounced' and size > arrived_since) over since
+            as bouncing_since
+        from (
+          select *,
+            max(case outcome when 'arrived' then size else 0 end)
+              over (order by is_fresh desc, last_id desc) as arrived_since
+          from (
+            select size, outcome, max(id) as last_id,
+              is_finishing or max(logged_at) >= new.last_probe_at - interval '24 hours' as is_fresh
+            from probe where path_id = new.id and id > new.last_set_aside
+            group by size, outcome) last_of_each) in_order
+        window since as (order by is_fresh desc, last_id desc)) judged
+      where is_fresh or case outcome
+        when 'arrived' then failed_since <= size
+          or size > (select effective_mtu from stack where name = new.stack)
+        when 'bounced' then arrived_since >= size
+        else arrived_since >= size or bouncing_since <= size end is not true
+      having is_finishing or new.last_probe_at = old.last_probe_at;
     else
       select array[
         least(old.smallest_arrived, case outcome when 'arrived' then size end),

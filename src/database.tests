@@ -162,6 +162,38 @@ test "the database never changes or removes a probe" {
   })
 }
 
+test "the database lets only a finished retest set probes aside, and for good" {
+  with_a_black_hole(() => {
+    admin = log_in("admin")
+    _ = open_retests(admin, [1])
+    expect can_log([(1150, "arrived"), (1100, "arrived")])
+
+    start_afresh: sql.Statement = """
+      update path set last_set_aside = 5, status = 'healthy', largest_arrived = 1150,
+        smallest_bounced = null, smallest_vanished = null, largest_missing = null
+      where id = 1
+      """
+    finish: sql.Statement = """
+      update retest
+      set state = 'finished', wanted_size = null, ended_at = now(), after_status = 'healthy'
+      """
+    expect not commits([start_afresh])
+    expect not commits([finish, "update path set last_set_aside = 5 where id = 1"])
+    expect commits([finish, start_afresh])
+
+    // Neither a pass nor anything else can bring back the black hole from before it.
+    last_set_aside = each(0, 5)
+    expect not commits([
+      """
+        update path set last_set_aside = {last_set_aside}, review_at = null, status = 'black_hole',
+          largest_arrived = 1200, smallest_bounced = 1500, smallest_vanished = 1250,
+          largest_missing = 1300
+        where id = 1
+        """,
+    ])
+  })
+}
+
 test "the database cancels a retest whatever changes the MTU, and never changes it after that" {
   with_a_black_hole(() => {
     admin = log_in("admin")

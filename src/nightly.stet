@@ -37,6 +37,7 @@ data Review is Row {
   status: Status,
   last_probe_at: Moment,
   review_at: Moment?,
+  last_set_aside: Int,
 }
 
 data AgedProbe is Row { probe: Probe, is_fresh: Bool }
@@ -54,7 +55,7 @@ fn review(_owner: Text, edit tx: Tx, id: Str) {
   // evidence. Only the last of each size and outcome can affect that.
   probes = tx.all<AgedProbe>("""
     select size, outcome, max(logged_at) >= {path.last_probe_at - stale_after} as is_fresh
-    from {access.probes_for_review()} where path_id = {path.id}
+    from {access.probes_for_review()} where path_id = {path.id} and id > {path.last_set_aside}
     group by size, outcome order by is_fresh, max(id)
     """)
   stale_count = probes.count(aged => not aged.is_fresh)

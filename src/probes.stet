@@ -11,6 +11,7 @@ import ./access { ProbeAgent }
 import ./inference { Evidence, Outcome, Probe, Status }
 import ./nightly
 import ./units { Name, PacketSize }
+import ./wanted_probes
 
 pub fn add_routes(edit router: http.Router<Text>) {
   router.with(http.Options { caller_kinds: ["device"] }, group => {
@@ -29,7 +30,10 @@ data Findings is Row {
   status: Status,
   last_probe_at: Moment,
   review_at: Moment?,
+  last_set_aside: Int,
 }
+
+data Added is Row { id: Int, was_wanted: Bool }
 
 // The router also recognizes a repeat, but only for a day, and only if it has the same agent key.
 // So each probe keeps a hash of its idempotency key, which is unique on its path.
@@ -46,14 +50,22 @@ fn log_probe(
   probe = Probe { size: new.size, outcome: new.outcome }
   logged_at = Clock.now()
   key_hash = headers.idempotency_key.map(key => copy sha256.sha256(key)[..])
-  added = tx.execute_one<Int>("""
+  inserted = tx.execute_one<Added>("""
     insert into {agent.probes()} (path_id, size, outcome, logged_at, key_hash)
     values ({path.id}, {probe.size}, {probe.outcome}, {logged_at}, {key_hash})
-    on conflict (path_id, key_hash) where key_hash is not null do nothing returning id
+    on conflict (path_id, key_hash) where key_hash is not null do nothing
+    returning id, exists (
+      select 1 from {agent.open_retests()} where path_id = {path.id} and wanted_size = {probe.size}
+    ) as was_wanted
     """)
-  id = added else return Created(already_logged(agent, edit tx, path, probe, key_hash))
+  added = inserted else return Created(already_logged(agent, edit tx, path, probe, key_hash))
 
-  evidence = path.evidence.after(probe)
+  var evidence = path.evidence.after(probe), last_set_aside = path.last_set_aside
+  if added.was_wanted and wanted_probes.advance(agent, edit tx, path.id, logged_at) is some(fresh) {
+    evidence = fresh.evidence
+    last_set_aside = fresh.last_set_aside
+  }
+
   status = evidence.status()
   review_at = path.review_at else nightly.next_pass(logged_at)
   tx.save(agent.paths(), path, Findings {
@@ -62,9 +74,10 @@ fn log_probe(
     status,
     last_probe_at: logged_at,
     review_at,
+    last_set_aside,
   })
 
-  Created(Logged { id, path_id: path.id, path_status: status })
+  Created(Logged { id: added.id, path_id: path.id, path_status: status })
 }
 
 // Fails with 409 if the key was another probe's, so the agent knows that this one isn't logged.

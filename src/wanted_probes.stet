@@ -1,11 +1,14 @@
-// The agent's side of a retest, which is asked for one size after another.
+// The agent's side of a retest, which is asked for one size after another until it finishes.
 import json { Json }
 import sql { Row }
 import server/db { Page, Tx }
 import server/http { SignedIn }
 import server/owned
+import server/row
 import server/verbs { Verbs }
-import ./access
+import ./access { ProbeAgent }
+import ./inference { Evidence, Probe }
+import ./size_search
 import ./units { PacketSize }
 
 pub fn add_routes(edit router: http.Router<Text>) {
@@ -28,4 +31,40 @@ fn list_wanted(caller: SignedIn<Text>, paging: owned.Wanted<100>) -> Page<Wanted
     """
   page = db.page<Queued>(queue, "place_in_queue", paging.page())
   Page { items: page.items.map(queued => queued.wanted), next: page.next }
+}
+
+data OpenRetest is Row { id: Int, stack_mtu: PacketSize, last_earlier_probe: Int }
+
+// What a path starts again from, once its retest has finished.
+pub data FreshStart { evidence: Evidence, last_set_aside: Int }
+
+// Call this after saving a probe of the size that its path's retest wants. No other size can move
+// the search on, so those cost the same however long the retest has been open. Returns none unless
+// this finishes it.
+pub fn advance(agent: ProbeAgent, edit tx: Tx, path_id: Int, now: Moment) -> FreshStart? {
+  retest = row.required(
+    tx.one<OpenRetest>("select * from {agent.open_retests()} where path_id = {path_id}")
+  )
+  its_probes = agent.probes().where("path_id = {path_id} and id > {retest.last_earlier_probe}")
+  first_tries = tx.all<Probe>("""
+    select size, outcome
+    from (select *, row_number() over (partition by size order by id) as nth from {its_probes}) tried
+    where nth <= {size_search.tries} order by id
+    """)
+  if size_search.wanted(first_tries, retest.stack_mtu) is some(size) {
+    tx.must_change("update {agent.open_retests()} set wanted_size = {size} where id = {retest.id}")
+    return none
+  }
+
+  // Only the last probe of each size and outcome can affect the evidence.
+  evidence = Evidence.of(
+    tx.all<Probe>("select size, outcome from {its_probes} group by size, outcome order by max(id)")
+  )
+  tx.must_change("""
+    update {agent.open_retests()}
+    set state = 'finished', wanted_size = null, ended_at = {now},
+      after_status = {evidence.status()}, after_mtu = {evidence.inferred_mtu(retest.stack_mtu)}
+    where id = {retest.id}
+    """)
+  FreshStart { evidence, last_set_aside: retest.last_earlier_probe }
 }
