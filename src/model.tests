@@ -4,7 +4,9 @@ import csv
 import keys { FakeKeys }
 import random
 import server/scenarios { TestClient }
-import ./scenes { add_agent, at, define, log_in, probe, skip, with_core_stack, with_server }
+import ./scenes {
+  add_agent, at, define, log_in, open_retests, probe, skip, with_core_stack, with_server,
+}
 
 with scenarios
 with Keys, KeyChecks = FakeKeys.with_keys([("DATABASE_URL", "".bytes)])
@@ -21,14 +23,29 @@ type Fate = arrived | bounced | vanished
 type NearMtu = Int where 1398 <= it <= 1402
 type Hours = Int where 0 <= it <= 30
 
-// A probe, and how long it is until the next one.
-data Step { route: Route, size: NearMtu, fate: Fate, pause: Hours }
+// What follows a step's probe, on the same path. When the agent answers once, its probe has the
+// step's fate. When it answers all, only those as large as the step's size do, and the rest arrive.
+type Sequel = nothing | open_retest | cancel_retest | answer_once | answer_all
+
+// A probe, and how long it is until the next step.
+data Step { route: Route, size: NearMtu, fate: Fate, sequel: Sequel = :nothing, pause: Hours }
 type History = List<Step> where 1 <= it.size <= 10
 
 // ## The model
 
 data ModelProbe { id: Int, size: Int, fate: Fate, time: Moment, counts: Bool = true }
-data ModelPath { id: Int, probes: List<ModelProbe> = [], is_stale: Bool = false }
+
+// `first` is the position in its path's probes of its own first one.
+data ModelRetest { id: Int, first: Int, before: Text, state: Text = "open", after: Text = "null" }
+
+data ModelPath {
+  id: Int,
+  probes: List<ModelProbe> = [],
+  set_aside: List<ModelProbe> = [],
+  is_stale: Bool = false,
+  open: ModelRetest? = none,
+  ended: List<ModelRetest> = [],
+}
 
 fn ModelPath.is_overruled(self, earlier: ModelProbe) -> Bool {
   @probes.any(
@@ -80,6 +97,39 @@ fn ModelPath.inferred_mtu(self, stack_mtu: Int) -> Int? {
   if largest <= stack_mtu and failed.all(lost => lost > stack_mtu) { stack_mtu } else { largest }
 }
 
+fn ModelPath.reading(self, stack_mtu: Int) -> Text {
+  mtu = @inferred_mtu(stack_mtu).map(size => "{size}") else "null"
+  "\{\"status\":\"{@status()}\",\"inferred_mtu\":{mtu}}"
+}
+
+fn ModelPath.wanted(self, stack_mtu: Int) -> Int? {
+  retest = try @open
+  var size = stack_mtu, passed = List<Int>(), failed = List<Int>()
+  loop {
+    tries = @probes[retest.first..].filter(each => each.size == size)
+    if tries.size < 3 { return size }
+    if tries[..3].any(each => each.fate == :arrived) {
+      passed.push(size)
+    } else {
+      failed.push(size)
+    }
+
+    high = try failed.last()
+    if high <= 68 or passed.last() == high - 1 { return none }
+    size = passed.last().map(low => (low + high) / 2) else 68
+  }
+}
+
+fn ModelPath.log(edit self, new: ModelProbe, stack_mtu: Int) {
+  @probes.push(new)
+  @is_stale = false
+  if @wanted(stack_mtu) is none and @open.take() is some(retest) {
+    @set_aside.extend(@probes[..retest.first])
+    @probes = @probes[retest.first..].map(each => ModelProbe { ..each, counts: true })
+    @ended.push(ModelRetest { ..retest, state: "finished", after: @reading(stack_mtu) })
+  }
+}
+
 fn passes_until(time: Moment) -> Int { (time - at("2027-03-01T03:00:00Z")).seconds() / 86_400 }
 
 // ## Comparing them
@@ -106,6 +156,7 @@ fn expect_the_same(engineer: TestClient, model: Map<Route, ModelPath>) {
     expect listed.text_at("{item}.status") == path.status()
     expect listed.json_at("{item}.inferred_mtu") == mtu
     expect listed.json_at("{item}.is_stale") == "{path.is_stale}"
+    expect listed.json_at("{item}.retest") == (path.open.map(_ => `"CHG-1"`) else "null")
     if path.status() != "healthy" { suspects.push("{path.id} {path.status()} {path.is_stale}") }
   }
 
@@ -113,8 +164,40 @@ fn expect_the_same(engineer: TestClient, model: Map<Route, ModelPath>) {
   expect sheet[1..].map(row => "{row[0]} {row[5]} {row[12]}") == suspects
 }
 
-// The spec's bounds on the MTU, over every probe that was ever logged. This doesn't ask which of
-// them count, so it holds whatever a pass drops. Only a later probe can lift a bound.
+fn expect_the_same_retests(engineer: TestClient, model: Map<Route, ModelPath>) {
+  var expected = List<(Int, Text)>()
+  for _, path in model {
+    for retest in path.ended + (path.open.map(open => List.filled(1, open)) else []) {
+      expected.push((-retest.id, "{path.id} {retest.state} {retest.before} {retest.after}"))
+    }
+  }
+
+  page = engineer.get("/retests")
+  listed = List.filled_by(Size(page.int_at("items.size")), i => {
+    "{page.int_at("items.{i}.path_id")} {page.text_at("items.{i}.state")} "
+      + "{page.json_at("items.{i}.before")} {page.json_at("items.{i}.after")}"
+  })
+
+  expect listed == expected.sorted().map(each => each.1)
+}
+
+fn expect_the_same_wanted(agent: TestClient, number: Int, model: Map<Route, ModelPath>) {
+  expected = model.filter_map((route, path) => {
+    if route.agent != number { return none }
+    ((try path.open).id, "{route.stack} {route.target} {try path.wanted(route.stack_mtu)}")
+  })
+
+  page = agent.get("/wanted-probes")
+  listed = List.filled_by(Size(page.int_at("items.size")), i => {
+    ["stack", "target", "size"].map(field => page.text_at("items.{i}.{field}")).join(" ")
+  })
+
+  expect listed == expected.sorted().map(each => each.1)
+}
+
+// The spec's bounds on the MTU, over every probe that no finished retest has set aside. This
+// doesn't ask which of them count, so it holds whatever a pass drops. Only a later probe can lift a
+// bound.
 fn expect_no_harm(engineer: TestClient, path: ModelPath, stack_mtu: Int) {
   shown = engineer.get("/paths/{path.id}")
   (mtu, status) = (shown.json_at("inferred_mtu").to_int(), shown.text_at("status"))
@@ -135,20 +218,50 @@ fn expect_no_harm(engineer: TestClient, path: ModelPath, stack_mtu: Int) {
   }
 }
 
+fn send(agent: TestClient, route: Route, edit path: ModelPath, size: Int, fate: Fate) {
+  time = Clock.now()
+  reply = probe(agent, size, fate.name, route.stack, route.target)
+  path.log(ModelProbe { id: reply.int_at("id"), size, fate, time }, route.stack_mtu)
+  expect reply.int_at("path_id") == path.id and reply.text_at("path_status") == path.status()
+}
+
+fn play_sequel(engineer: TestClient, agent: TestClient, step: Step, edit path: ModelPath) {
+  stack_mtu = step.route.stack_mtu
+  match step.sequel {
+    :nothing => {}
+    :open_retest => {
+      reply = open_retests(engineer, [path.id])
+      expect reply.status() == if path.open is none { 201 } else { 409 }
+      if path.open is none {
+        id = reply.int_at("items.0.id")
+        path.open = ModelRetest { id, first: path.probes.size, before: path.reading(stack_mtu) }
+      }
+    }
+    :cancel_retest => if path.open.take() is some(retest) {
+      expect engineer.delete("/retests/{retest.id}").status() == 204
+      path.ended.push(ModelRetest { ..retest, state: "cancelled" })
+    }
+    :answer_once => if path.wanted(stack_mtu) is some(size) {
+      send(agent, step.route, edit path, size, step.fate)
+    }
+    :answer_all => while path.wanted(stack_mtu) is some(size) {
+      send(agent, step.route, edit path, size, if size < step.size { :arrived } else { step.fate })
+    }
+  }
+}
+
 // Returns the model as it ends up.
 fn play(history: [Step]) -> Map<Route, ModelPath> {
   var engineer = with_core_stack()
   _ = define(engineer, "backup", 1399, [])
   agents = [add_agent(engineer, "edge1", "ams"), add_agent(engineer, "edge2", "ams")]
   var model = Map<Route, ModelPath>()
-  for index, step in history {
+  for step in history {
     (route, time) = (step.route, Clock.now())
-    reply = probe(agents[route.agent], step.size, step.fate.name, route.stack, route.target)
     new_id = model.size + 1
     edit path = model.get_or_insert(route, ModelPath { id: new_id })
-    path.probes.push(ModelProbe { id: index + 1, size: step.size, fate: step.fate, time })
-    path.is_stale = false
-    expect reply.int_at("path_id") == path.id and reply.text_at("path_status") == path.status()
+    send(agents[route.agent], route, edit path, step.size, step.fate)
+    play_sequel(engineer, agents[route.agent], step, edit path)
 
     if step.pause > 0 {
       skip(step.pause * 1h)
@@ -160,13 +273,15 @@ fn play(history: [Step]) -> Map<Route, ModelPath> {
 
     for each_route, each in model { expect_no_harm(engineer, each, each_route.stack_mtu) }
     expect_the_same(engineer, model)
+    expect_the_same_retests(engineer, model)
+    for number, agent in agents { expect_the_same_wanted(agent, number, model) }
   }
 
   // A probe that no longer counts is still listed.
   for _, path in model {
     page = engineer.get("/paths/{path.id}/probes")
     ids = List.filled_by(Size(page.int_at("items.size")), i => page.int_at("items.{i}.id"))
-    expect ids == path.probes.reversed().map(each => each.id)
+    expect ids == (path.set_aside + path.probes).reversed().map(each => each.id)
   }
 
   model
@@ -191,5 +306,37 @@ test "the server agrees with the model over two busy weeks" {
 
   with_server(() => {
     expect play(history).all((_, path) => path.probes.any(each => not each.counts))
+  })
+}
+
+// Nor do they often finish a retest, and then go on for days.
+test "the server agrees with the model over two weeks of retests" {
+  set_time_limit(5m)
+  var rng = random.new(1)
+  pauses: [Hours] = [0, 0, 0, 0, 0, 3, 8, 14]
+  sequels: [Sequel] = [
+    :open_retest,
+    :open_retest,
+    :open_retest,
+    :cancel_retest,
+    :answer_once,
+    :answer_once,
+    :answer_all,
+    :answer_all,
+  ]
+  history = List.filled_by(120, _ => Step {
+    route: Route.all[rng.below(4)],
+    size: 1398 + rng.below(5),
+    fate: Fate.all[rng.below(3)],
+    sequel: sequels[rng.below(8)],
+    pause: pauses[rng.below(8)],
+  })
+
+  with_server(() => {
+    model = play(history)
+    expect model.all((_, path) => not path.set_aside.is_empty())
+    expect model.any((_, path) => path.set_aside.any(each => each.size == 68))
+    expect model.any((_, path) => path.ended.any(retest => retest.state == "cancelled"))
+    expect model.any((_, path) => path.probes.any(each => not each.counts))
   })
 }
