@@ -224,6 +224,10 @@ test "the rules are added to a database that's in use, whose paths then carry on
     expect probe(agent, 1200, "arrived").text_at("path_status") == "black_hole"
     skip_to("2027-03-03T03:00:00Z")
     expect found(log_in("admin"), "status=black_hole&is_stale=true") == [1]
+
+    expect open_retests(log_in("admin"), [1]).status() == 201
+    for _ in 0..3 { _ = probe(agent, 1400, "arrived") }
+    expect found(log_in("admin"), "status=healthy&is_stale=false") == [1]
   })
 }
 

@@ -1,7 +1,9 @@
 // Whole retests, from opening to finishing, as an engineer and an agent see them.
 import csv
 import keys { FakeKeys }
-import server/scenarios { Reply, TestClient }
+import tasks
+import server/scenarios { Reply, TestClient, wait }
+import server/test_db
 import ./scenes {
   add_agent, add_engineer, column_of, log_in, open_retests, probe, skip, with_core_stack,
   with_server,
@@ -201,5 +203,69 @@ test "a probe that a pass has dropped counts again when its retest finishes, unt
     expect probe(agent, 1400, "arrived").text_at("path_status") == "inconsistent"
     expect after_a_pass() == "healthy/1400"
     expect results(log_in("admin")) == ["finished black_hole/1300 inconsistent/null"]
+  })
+}
+
+// ## Races and faults
+
+test "a retest's last probe and its cancellation can't both take effect" {
+  is_by_hand = each(true, false)
+  with_a_black_hole((admin, agent) => {
+    _ = open_retests(admin, [1])
+    log(agent, 2, 1400, "arrived")
+    replies = simulate(only: [], () => tasks.map_index(2, i => {
+      if i == 0 { return probe(agent, 1400, "arrived") }
+      if is_by_hand { return admin.delete("/retests/1") }
+      admin.put("/tunnel-types/gre", `{"overhead":28}`)
+    }))
+
+    has_finished = replies[0].text_at("path_status") == "healthy"
+    expect replies[1].status()
+      == if not is_by_hand { 200 } else if has_finished { 409 } else { 204 }
+    expect (results(admin)[0], path_is(admin))
+      == if has_finished {
+        (Text("finished black_hole/1300 healthy/1400"), Text("healthy/1400"))
+      } else {
+        (Text("cancelled black_hole/1300 null"), Text("inconsistent/null"))
+      }
+  })
+}
+
+test "a probe that's logged as a retest opens is in its `before` or is one of its probes" {
+  with_a_black_hole((admin, agent) => {
+    replies = simulate(only: [], () => tasks.map_index(2, i => {
+      if i == 0 { probe(agent, 1400, "arrived") } else { open_retests(admin, [1]) }
+    }))
+
+    expect replies.all(reply => reply.status() == 201)
+
+    log(agent, 2, 1400, "arrived")
+    expect results(admin) is ["open inconsistent/null null"]
+      | ["finished black_hole/1300 healthy/1400"]
+  })
+}
+
+test "of four probes at once, the third finishes the retest" {
+  with_a_black_hole((admin, agent) => {
+    _ = open_retests(admin, [1])
+    replies = simulate(only: [], () => tasks.map_index(4, _ => probe(agent, 1400, "arrived")))
+    expect replies.sorted_by(reply => reply.int_at("id")).map(reply => reply.text_at("path_status"))
+      == ["inconsistent", "inconsistent", "healthy", "healthy"]
+    expect results(admin) == ["finished black_hole/1300 healthy/1400"]
+  })
+}
+
+test "whatever fails, a last probe is saved with its retest's end and its path's, or not at all" {
+  set_time_limit(5m)
+  with_a_black_hole((admin, agent) => {
+    _ = open_retests(admin, [1])
+    log(agent, 2, 1400, "arrived")
+    reply = simulate(() => probe(agent, 1400, "arrived"))
+    wait(1m)
+
+    saved = test_db.rows("select status, state, (select count(*) from probe) from path, retest")
+    was_saved = saved == [[some("healthy"), some("finished"), some("5")]]
+    expect was_saved or saved == [[some("inconsistent"), some("open"), some("4")]]
+    if reply.end is :status(201) { expect was_saved }
   })
 }

@@ -125,6 +125,79 @@ def a_long_sheet_has_every_suspect(admin):
     assert [row["target"] for row in sheet] == targets
 
 
+def every_page(route, token):
+    page = call(200, "GET", route, token)
+    items = page["items"]
+    while page.get("next"):
+        page = call(200, "GET", route + "&" + urlencode({"after": page["next"]}), token)
+        items += page["items"]
+    return items
+
+
+def the_most_retests_open_and_finish_on_busy_paths(admin):
+    call(201, "POST", "/stacks", admin, {"name": "narrow", "link_mtu": 70, "layers": []})
+    key, reason = add_agent(admin, "edge5", "nrt"), "\U0001f573" * 255
+
+    def send(number, size, outcome):
+        probe = {"stack": "narrow", "target": str(number), "size": size, "outcome": outcome}
+        return call(201, "POST", "/probes", key, probe, copy=number % 2)["path_id"]
+
+    with ThreadPoolExecutor(4) as pool:
+        path_ids = list(pool.map(lambda number: send(number, 70, "vanished"), range(1001)))
+    call(400, "POST", "/retests", admin, {"path_ids": path_ids, "reason": reason})
+    path_ids = path_ids[999::-1]
+
+    # The agent goes on probing those same paths while the retests are opened.
+    opened = []
+
+    def keep_busy(number):
+        while not opened:
+            send(number, 1, "arrived")
+            number = (number + 8) % 1000
+
+    with ThreadPoolExecutor(8) as pool:
+        busy = pool.map(keep_busy, range(8))
+        try:
+            time.sleep(0.5)
+            retests = call(201, "POST", "/retests", admin, {"path_ids": path_ids, "reason": reason})["items"]
+        finally:
+            opened.append(True)
+        list(busy)
+
+    assert [retest["path_id"] for retest in retests] == path_ids
+    wanted = every_page("/wanted-probes?limit=100", key)
+    assert wanted == [{"stack": "narrow", "target": str(n), "size": 70} for n in range(999, -1, -1)]
+
+    # A hundred are answered, each by three probes at once, and a new MTU cancels the rest.
+    def answer(probe):
+        outcome = "arrived" if probe["size"] < 70 else "bounced"
+        send(int(probe["target"]), probe["size"], outcome)
+
+    with ThreadPoolExecutor(16) as pool:
+        for size in (70, 68, 69):
+            wanted = call(200, "GET", "/wanted-probes", key)["items"]
+            assert [probe["size"] for probe in wanted] == [size] * 100
+            list(pool.map(answer, [probe for probe in wanted for _ in range(3)]))
+
+    call(200, "PUT", "/stacks/narrow", admin, {"link_mtu": 69, "layers": []})
+    ended = every_page("/retests?" + urlencode({"reason": reason}), admin)
+    results = [("cancelled", None)] * 900 + [("finished", {"status": "healthy", "inferred_mtu": 69})] * 100
+    assert [(retest["state"], retest["after"]) for retest in ended] == results
+
+
+def a_retest_searches_the_largest_stack(admin):
+    call(201, "POST", "/stacks", admin, {"name": "widest", "link_mtu": LARGEST, "layers": []})
+    key = add_agent(admin, "edge6", "nrt")
+    logged = call(201, "POST", "/probes", key, {"stack": "widest", "size": 1, "outcome": "arrived"})
+    call(201, "POST", "/retests", admin, {"path_ids": [logged["path_id"]], "reason": "widest"})
+    for _ in range(3 * 65):
+        (wanted,) = call(200, "GET", "/wanted-probes", key)["items"]
+        call(201, "POST", "/probes", key, {**wanted, "outcome": "arrived" if wanted["size"] < LARGEST else "vanished"})
+
+    (retest,) = call(200, "GET", "/retests?reason=widest", admin)["items"]
+    assert retest["after"] == {"status": "black_hole", "inferred_mtu": LARGEST - 1}, retest
+
+
 def slow_searches_hold_up_nothing_else(admin):
     key = add_agent(admin, "edge4", "sin")
     probes = [{"stack": "core", "target": f"{n:a>255}", "size": 1200, "outcome": "vanished"} for n in range(1000)]
@@ -170,6 +243,8 @@ try:
     racing_repeats_are_logged_once(token)
     the_largest_inputs_work(token)
     a_long_sheet_has_every_suspect(token)
+    the_most_retests_open_and_finish_on_busy_paths(token)
+    a_retest_searches_the_largest_stack(token)
     slow_searches_hold_up_nothing_else(token)
     an_ended_session_is_dead_on_both_copies(token)
 finally:
