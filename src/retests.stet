@@ -132,6 +132,10 @@ fn add_retests(engineer: Engineer, edit tx: Tx, opening: Opening) -> Created<Ope
       state: :open,
       wanted_size: size_search.wanted([], path.stack_mtu),
     }),
+
+    // This only meets a retest that's being opened at the same time. The transaction is then run
+    // again, where a plain insert could fail on the unique index.
+    on_conflict: "do nothing",
   )
 
   Created(Opened { items: tx.all<RetestRow>("select * from {open_ones} order by id").map(shown) })

@@ -27,7 +27,7 @@ def call(status, method, path, token=None, body=None, copy=0, idempotency_key=No
     reply = connection.getresponse()
     text = reply.read().decode("utf-8-sig")
     connection.close()
-    assert reply.status == status, (method, path, reply.status, text)
+    assert status in (reply.status, None), (method, path, reply.status, text)
     return json.loads(text) if "json" in reply.getheader("content-type", "") else text
 
 
@@ -185,6 +185,25 @@ def the_most_retests_open_and_finish_on_busy_paths(admin):
     assert [(retest["state"], retest["after"]) for retest in ended] == results
 
 
+def racing_requests_open_each_retest_once(admin):
+    key = add_agent(admin, "edge7", "nrt")
+    probes = [{"stack": "core", "target": str(number), "size": 1200, "outcome": "arrived"} for number in range(100)]
+    path_ids = [call(201, "POST", "/probes", key, probe)["path_id"] for probe in probes]
+
+    # Each path is sent to both copies at once.
+    def send(attempt):
+        number, copy = divmod(attempt, 2)
+        body = {"path_ids": [path_ids[number]], "reason": "race"}
+        return call(None, "POST", "/retests", admin, body, copy)
+
+    with ThreadPoolExecutor(8) as pool:
+        replies = list(pool.map(send, range(200)))
+
+    for pair in zip(replies[0::2], replies[1::2]):
+        assert {"opened" if "items" in reply else reply.get("code") for reply in pair} == {"opened", "already_open"}, pair
+    assert len(every_page("/wanted-probes?limit=7", key)) == 100
+
+
 def a_retest_searches_the_largest_stack(admin):
     call(201, "POST", "/stacks", admin, {"name": "widest", "link_mtu": LARGEST, "layers": []})
     key = add_agent(admin, "edge6", "nrt")
@@ -244,6 +263,7 @@ try:
     the_largest_inputs_work(token)
     a_long_sheet_has_every_suspect(token)
     the_most_retests_open_and_finish_on_busy_paths(token)
+    racing_requests_open_each_retest_once(token)
     a_retest_searches_the_largest_stack(token)
     slow_searches_hold_up_nothing_else(token)
     an_ended_session_is_dead_on_both_copies(token)
