@@ -154,10 +154,12 @@ data PathNow is Row {
 
 // Returns the paths in the order given, or fails with 400 if an id is unknown or repeated.
 fn find_paths(engineer: Engineer, edit tx: Tx, ids: [Int]) -> List<PathNow> {
+  // The `between` keeps Postgres to probe_by_path. With `=`, if one path has nearly all the probes,
+  // it goes back through all of those to find each quiet path's last.
   found = tx.all<PathNow>("""
     select path.*, stack.effective_mtu as stack_mtu,
-      (select coalesce(max(id), 0) from {access.probes(engineer)} where path_id = path.id)
-        as last_probe,
+      coalesce((select id from {access.probes(engineer)} where path_id between path.id and path.id
+        order by path_id desc, id desc limit 1), 0) as last_probe,
       (select coalesce(max(place_in_queue), 0) from {access.retests(engineer)}
         where agent_id = path.agent_id and state = 'open')
         + row_number() over (partition by agent_id order by array_position({ids}::int8[], path.id))
