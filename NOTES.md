@@ -1,8 +1,10 @@
 # Notes
 
 ## Open questions about the spec
-- The retest ticket says that a path's `largest_arrived` "is null" when nothing arrived. A path's `evidence` has
-  always left out a field that has no value, and still does. Should it write nulls instead?
+- The ticket on reports lists three cases in which a report isn't used. Rule 3 adds two: a probe larger than the
+  report arrived, or one no larger vanished. The path then has the MTU that it would have with no report, even if a
+  larger report would fit. So if 1390 arrives, and 1500 bounces and reports 1380, a stack of 1400 gives 1400. Should
+  that be 1390?
 
 ## Rules that must always hold
 1. A stack's effective MTU is its link's MTU minus all of its layers' overheads. A stack that this
@@ -10,7 +12,7 @@
 2. A layer is accepted only if its tunnel type is declared and its byte count is a non-negative integer.
 3. A path's inferred MTU is at least the largest probe that arrived, and below the smallest that vanished.
    Age alone never lifts either bound, except for an arrival that's too large for its stack. A retest that
-   finishes lifts the bounds of the probes from before it.
+   finishes lifts the bounds of the probes from before it. A bounce's report lifts neither.
 4. A path is called a black hole only if a larger probe vanished with no error, and a smaller one on
    that same path arrived.
 5. A probe that was accepted counts toward its path, and is logged once even if it's sent again under
@@ -31,6 +33,10 @@
 13. An agent sees nothing of another agent's retests.
 14. A path has at most one open retest. Only an engineer, or a change to its stack's effective MTU, cancels it,
     and such a change always does. A retest that has ended never changes.
+15. Only a probe that bounced has a report, which is at least 1 and less than its size. The report counts for
+    exactly as long as its probe does.
+16. A report never changes a path's status, or the sizes that a retest asks for. A path with no report that counts
+    has the MTU that its probes' sizes and outcomes alone give.
 
 ## Other rules
 - A path is one agent, one stack and one `target`, which an agent may leave out. Its site is its agent's.
@@ -56,7 +62,9 @@
 - A tunnel type can't be removed while a stack uses it, nor a stack once a probe has crossed it.
   Agents, paths, probes and retests are never removed. To retire an agent, revoke its keys.
 - A probe's idempotency key never expires on its path, and holds across all of its agent's keys. Another
-  probe under that key gets 409. A repeat's `path_status` may be the first reply's or the current one.
+  probe under that key gets 409, even if only its report differs or is missing. A null report is the same as a
+  missing one. A repeat's `path_status` may be the first reply's or the current one.
+- A path's `evidence` leaves out a field that has no value.
 - A probe's time is when the server logged it.
 - A tunnel type's or a stack's name has 1 to 64 ASCII letters, digits or `. _ -`, and starts with a letter
   or a digit. A host, a site or a target has up to 255 characters. All are compared as they're spelled,
