@@ -194,6 +194,18 @@ pub Migrations is db.Schema {
 
     // An older build's pass would be refused on a path whose retest has set probes aside.
     db.step("start_afresh_after_a_retest", evidence_follows_retests),
+    db.step(
+      "add_probe_reported_mtu",
+      """
+        alter table probe add column reported_mtu bigint,
+          add constraint only_a_bounce_reports check (reported_mtu is null
+            or (outcome = 'bounced' and reported_mtu >= 1 and reported_mtu < size)) not valid
+        """,
+    ),
+    db.step(
+      "validate_only_a_bounce_reports",
+      "alter table probe validate constraint only_a_bounce_reports",
+    ).ignorable(),
   ]
 }
 

@@ -155,6 +155,26 @@ test "the database refuses a probe that isn't counted toward its path" {
   })
 }
 
+// Saves a probe on path 1 that its evidence already covers, apart from the report.
+fn can_report(size: Int, outcome: Str, reported_mtu: Int) -> Bool {
+  now = Clock.now()
+  commits([
+    """
+      insert into probe (path_id, size, outcome, reported_mtu, logged_at)
+      values (1, {size}, {outcome}, {reported_mtu}, {now})
+      """,
+    "update path set last_probe_at = {now} where id = 1",
+  ])
+}
+
+test "the database refuses a report, unless it's a bounce's and is from 1 to below its size" {
+  with_a_black_hole(() => {
+    expect not can_report(1200, "arrived", 1100) and not can_report(1300, "vanished", 1100)
+    expect not can_report(1500, "bounced", 0) and not can_report(1500, "bounced", 1500)
+    expect can_report(1500, "bounced", 1499) and can_report(1500, "bounced", 1)
+  })
+}
+
 test "the database never changes or removes a probe" {
   with_a_black_hole(() => {
     expect not commits(["update probe set outcome = 'arrived' where id = 4"])

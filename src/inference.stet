@@ -9,7 +9,8 @@ pub type Outcome = arrived | bounced | vanished
 pub Outcome is Json
 pub Outcome is Row
 
-pub data Probe is Row { size: PacketSize, outcome: Outcome }
+// A bounce's error may report how much would have fitted.
+pub data Probe is Row { size: PacketSize, outcome: Outcome, reported_mtu: PacketSize? = none }
 
 pub type Status = healthy | black_hole | inconsistent | nothing_arrived
 pub Status is Json
@@ -127,7 +128,7 @@ pub proof fn a_new_probe_is_counted(evidence: Evidence, probes: [Probe], probe: 
   claim sums_up(evidence.after(probe), probes + [probe])
 }
 
-// The evidence depends only on the last probe of each size and outcome.
+// The evidence depends only on the last probe of each size, outcome and report.
 pub proof fn only_the_last_repeat_matters(
   evidence: Evidence,
   probes: [Probe],

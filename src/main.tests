@@ -7,7 +7,8 @@ import server/test_db
 import ./inference { Outcome }
 import ./scenes {
   add_agent, add_engineer, current_session, declare, define, invite, log_in, make_key, open_retests,
-  password_of, probe, register, try_join, try_log_in, with_core_stack, with_key, with_server,
+  password_of, probe, register, report, try_join, try_log_in, with_core_stack, with_key,
+  with_server,
 }
 
 with scenarios
@@ -26,6 +27,7 @@ fn set_up_team(name: Str) -> Customer {
   agent = with_key("{name}-agent", make_key(engineer, register(engineer, name, name).int_at("id")))
   _ = probe(agent, 1200, "arrived", stack: name)
   _ = probe(agent, 1300, "vanished", stack: name)
+  _ = report(agent, 1400, "1250", stack: name)
   path_ids = ["a", "b"].map(target => probe(agent, 1200, "arrived", name, target).int_at("path_id"))
   _ = open_retests(engineer, path_ids, name)
   for list in ["/paths", "/suspects.csv"] { _ = engineer.get("{list}?filter=id%3E0&sort=-id") }

@@ -123,6 +123,7 @@ fn table_for(engineer: Engineer, name: Str) -> db_query.Table {
         column("path_id", :int),
         column("size", :int),
         column("outcome", :text),
+        column("reported_mtu", :int),
         column("logged_at", :time),
       ],
       rule: filters.everything(),

@@ -1,6 +1,6 @@
 import keys { FakeKeys }
 import server/scenarios
-import ./scenes { found, open_retests, with_four_paths, with_server }
+import ./scenes { add_agent, found, open_retests, report, with_four_paths, with_server }
 
 with scenarios
 with Keys, KeyChecks = FakeKeys.with_keys([("DATABASE_URL", "".bytes)])
@@ -60,6 +60,15 @@ test "each field of a filter finds the paths that show that value" {
     for (filter, ids) in cases {
       expect (filter, found(admin, filtered(filter))) == (filter, ids)
     }
+  })
+}
+
+test "paths are found by their reports" {
+  with_server(() => {
+    admin = with_four_paths()
+    agent = add_agent(admin, "edge3", "lhr")
+    for mtu in ["1380", "1340"] { _ = report(agent, 1400, mtu, target: mtu) }
+    expect found(admin, filtered("probes.any(reported_mtu = 1380)")) == [5]
   })
 }
 

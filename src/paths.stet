@@ -34,7 +34,15 @@ fn show_path(engineer: Engineer, edit tx: Tx, id: Int) -> Report {
   report_on(error.found(tx.find<PathRow>(path_search.all_paths(engineer), id)))
 }
 
-data LoggedProbe is Json, Row { id: Int, size: Int, outcome: Outcome, logged_at: Moment }
+data LoggedProbe is Row {
+  id: Int,
+  size: Int,
+  outcome: Outcome,
+  reported_mtu: Int?,
+  logged_at: Moment,
+}
+
+LoggedProbe is Json { writes_null = true }
 
 fn list_probes(
   engineer: Engineer,

@@ -4,7 +4,8 @@ import json { Json }
 import sha256
 import sql { Row }
 import server/db { Tx }
-import server/http { Created, SignedIn }
+import server/http { SignedIn }
+import server/repeats { SavedResponse }
 import server/row
 import server/verbs { Verbs }
 import ./access { ProbeAgent }
@@ -15,13 +16,22 @@ import ./wanted_probes
 
 pub fn add_routes(edit router: http.Router<Text>) {
   router.with(http.Options { caller_kinds: ["device"] }, group => {
-    group.change("POST /probes", log_probe)
+    group.change("POST /probes", log_once, key: :ignored)
   })
 }
 
 type Target = Text where it.char_count() <= 255, "can have at most 255 characters"
 
-data NewProbe is Json { stack: Name, target: Target = "", size: PacketSize, outcome: Outcome }
+data NewProbe is Json {
+  stack: Name,
+  target: Target = "",
+  size: PacketSize,
+  outcome: Outcome,
+  reported_mtu: PacketSize? = none,
+}
+  where reported_mtu is none or outcome == :bounced, "only a bounce can have a reported_mtu",
+    reported_mtu is not some(mtu) or mtu < size, "reported_mtu must be less than size"
+
 data Logged is Json { id: Int, path_id: Int, path_status: Status }
 
 data Findings is Row {
@@ -35,30 +45,51 @@ data Findings is Row {
 
 data Added is Row { id: Int, was_wanted: Bool }
 
-// The router also recognizes a repeat, but only for a day, and only if it has the same agent key.
-// So each probe keeps a hash of its idempotency key, which is unique on its path.
-data Headers is http.Header { idempotency_key: Text? = none }
-
-fn log_probe(
+// The router would compare a repeat's body byte for byte, and so tell a null report from a missing
+// one. This does its job with the probe as it was read.
+fn log_once(
   caller: SignedIn<Text>,
   edit tx: Tx,
   new: NewProbe,
-  headers: Headers,
-) -> Created<Logged> {
+  request: http.Request,
+) -> http.Response {
   agent = access.probe_agent(edit tx, caller)
+
+  // A probe needs no key, but a malformed one gets 400.
+  repeats.require_key(request) catch error.Error { code: "key_required", .. } {}
+  sent_key = request.header("idempotency-key")
+
+  // The prefix keeps these apart from keys that an older build saved, which would never match.
+  key = sent_key.map(text => repeats.key(request, "probes of {caller.id}", text, compared: new))
+  match tx.claim_key(key) {
+    :first | :lapsed => {}
+    :same(kept) => return json.decode<SavedResponse>(kept.text()).replay()
+    :different(refusal) => fail refusal
+    :running => fail repeats.still_running()
+    :unsettled => fail repeats.unsettled()
+  }
+
+  response = http.json(201, json.encode(log_probe(agent, edit tx, new, sent_key)))
+  tx.remember(json.encode(SavedResponse.of(response)))
+  response
+}
+
+// `log_once` recognizes a repeat only for a day, and only if it has the same agent key. So each
+// probe keeps a hash of its idempotency key, which is unique on its path.
+fn log_probe(agent: ProbeAgent, edit tx: Tx, new: NewProbe, sent_key: Str?) -> Logged {
   path = find_or_add_path(agent, edit tx, new.stack, new.target)
-  probe = Probe { size: new.size, outcome: new.outcome }
+  probe = Probe { size: new.size, outcome: new.outcome, reported_mtu: new.reported_mtu }
   logged_at = Clock.now()
-  key_hash = headers.idempotency_key.map(key => copy sha256.sha256(key)[..])
+  key_hash = sent_key.map(key => copy sha256.sha256(key)[..])
   inserted = tx.execute_one<Added>("""
-    insert into {agent.probes()} (path_id, size, outcome, logged_at, key_hash)
-    values ({path.id}, {probe.size}, {probe.outcome}, {logged_at}, {key_hash})
+    insert into {agent.probes()} (path_id, size, outcome, reported_mtu, logged_at, key_hash)
+    values ({path.id}, {probe.size}, {probe.outcome}, {probe.reported_mtu}, {logged_at}, {key_hash})
     on conflict (path_id, key_hash) where key_hash is not null do nothing
     returning id, exists (
       select 1 from {agent.open_retests()} where path_id = {path.id} and wanted_size = {probe.size}
     ) as was_wanted
     """)
-  added = inserted else return Created(already_logged(agent, edit tx, path, probe, key_hash))
+  added = inserted else return already_logged(agent, edit tx, path, probe, key_hash)
 
   var evidence = path.evidence.after(probe), last_set_aside = path.last_set_aside
   if added.was_wanted and wanted_probes.advance(agent, edit tx, path.id, logged_at) is some(fresh) {
@@ -77,7 +108,7 @@ fn log_probe(
     last_set_aside,
   })
 
-  Created(Logged { id: added.id, path_id: path.id, path_status: status })
+  Logged { id: added.id, path_id: path.id, path_status: status }
 }
 
 // Fails with 409 if the key was another probe's, so the agent knows that this one isn't logged.
@@ -92,6 +123,7 @@ fn already_logged(
     select id from {agent.probes()}
     where path_id = {path.id} and key_hash = {key_hash}
       and size = {probe.size} and outcome = {probe.outcome}
+      and reported_mtu is not distinct from {probe.reported_mtu}
     """)
   id = same else fail error.conflict("that key was used for another probe", code: "key_reused")
   Logged { id, path_id: path.id, path_status: path.status }

@@ -2,7 +2,7 @@ import keys { FakeKeys }
 import tasks
 import server/scenarios { TestClient, anonymous }
 import ./scenes {
-  add_agent, add_engineer, define, log_in, make_key, probe, register, skip, with_core_stack,
+  add_agent, add_engineer, define, log_in, make_key, probe, register, report, skip, with_core_stack,
   with_key, with_server,
 }
 
@@ -50,6 +50,27 @@ test "a probe needs a known stack, a positive size and one of the three outcomes
     expect probe(agent, 1200, "arrived", stack: "other").text_at("code") == "unknown_stack"
     expect probe(agent, 0, "arrived").status() == 400 and probe(agent, 1200, "lost").status() == 400
     expect admin.get("/paths/1").status() == 404
+  })
+}
+
+test "only a bounce has a report, which is a whole number from 1 to below its size" {
+  with_server(() => {
+    admin = with_core_stack()
+    agent = add_agent(admin, "edge1", "ams")
+    for bad in ["0", "-1", "1400", "1401", "1380.5", `"1380"`] {
+      expect (bad, report(agent, 1400, bad).status()) == (bad, 400)
+    }
+
+    for outcome in ["arrived", "vanished"] {
+      expect report(agent, 1400, "1380", outcome).status() == 400
+    }
+
+    expect admin.get("/paths").int_at("items.size") == 0
+    for good in ["1", "1399", "null"] { expect report(agent, 1400, good).status() == 201 }
+    expect report(agent, 1400, "null", "arrived").status() == 201
+    listed = admin.get("/paths/1/probes")
+    expect [0, 1, 2, 3].map(i => listed.json_at("items.{i}.reported_mtu"))
+      == ["null", "null", "1399", "1"]
   })
 }
 
@@ -178,5 +199,57 @@ test "an idempotency key never makes a different probe look as if it was logged"
 
     expect admin.get("/paths/1/probes").int_at("items.size") == 1
     expect admin.get("/paths/2/probes").int_at("items.size") == 2
+  })
+}
+
+test "a repeat is marked as one, and an empty key or one that's used on another path is refused" {
+  with_server(() => {
+    admin = with_core_stack()
+    agent = add_agent(admin, "edge1", "ams")
+    sender = agent.with_header("idempotency-key", "first")
+    _ = probe(sender, 1300, "vanished")
+    expect probe(sender, 1300, "vanished").header("x-already-done") == "1"
+    expect probe(sender, 1300, "vanished", target: "fra").text_at("code") == "key_reused"
+    expect probe(agent.with_header("idempotency-key", `""`), 1300, "vanished").text_at("code")
+      == "odd_key"
+    expect admin.get("/paths").int_at("items.size") == 1
+    expect admin.get("/paths/1/probes").int_at("items.size") == 1
+  })
+}
+
+test "under one idempotency key, a different report or a missing one makes another probe" {
+  with_server(() => {
+    admin = with_core_stack()
+    senders = with_two_keys(admin)
+    expect [0, 0, 1].map(i => report(senders[i], 1400, "1380").int_at("id")) == [1, 1, 1]
+    for sender in senders {
+      for reply in [report(sender, 1400, "1340"), probe(sender, 1400, "bounced")] {
+        expect reply.status() == 409 and reply.text_at("code") == "key_reused"
+      }
+    }
+
+    expect admin.get("/paths/1/probes").int_at("items.size") == 1
+
+    // After a day, only the probe itself remembers its key.
+    skip(30 * 24h)
+    expect report(senders[0], 1400, "1340").status() == 409
+    expect probe(senders[0], 1400, "bounced").status() == 409
+    expect report(senders[0], 1400, "1380").int_at("id") == 1
+  })
+}
+
+test "under one idempotency key, a null report is the same as none" {
+  with_server(() => {
+    admin = with_core_stack()
+    senders = with_two_keys(admin)
+    first = probe(senders[0], 1400, "bounced")
+    for sender in senders {
+      expect report(sender, 1400, "1380").status() == 409
+      again = report(sender, 1400, "null")
+      expect again.status() == 201 and again.body == first.body
+      expect probe(sender, 1400, "bounced").body == first.body
+    }
+
+    expect admin.get("/paths/1/probes").int_at("items.size") == 1
   })
 }

@@ -111,6 +111,24 @@ pub fn probe(
   agent.post("/probes", body.put("outcome", outcome).finish())
 }
 
+// Logs a probe with a `reported_mtu`, which is given as JSON so that it can be anything.
+pub fn report(
+  agent: TestClient,
+  size: Int,
+  reported_mtu: Str,
+  outcome: Str = "bounced",
+  stack: Str = "core",
+  target: Str = "",
+) -> Reply {
+  agent.post(
+    "/probes",
+    """
+      \{"stack":"{stack}","target":"{target}","size":{size},"outcome":"{outcome}",
+        "reported_mtu":{reported_mtu}}
+      """,
+  )
+}
+
 // Logs the probes of four paths, and returns the admin.
 //   1  ams  core    healthy
 //   2  ams  backup  black_hole

@@ -47,7 +47,7 @@ pub fn advance(agent: ProbeAgent, edit tx: Tx, path_id: Int, now: Moment) -> Fre
   )
   its_probes = agent.probes().where("path_id = {path_id} and id > {retest.last_earlier_probe}")
   first_tries = tx.all<Probe>("""
-    select size, outcome
+    select size, outcome, reported_mtu
     from (select *, row_number() over (partition by size order by id) as nth from {its_probes}) tried
     where nth <= {size_search.tries} order by id
     """)
@@ -56,10 +56,12 @@ pub fn advance(agent: ProbeAgent, edit tx: Tx, path_id: Int, now: Moment) -> Fre
     return none
   }
 
-  // Only the last probe of each size and outcome can affect the evidence.
-  evidence = Evidence.of(
-    tx.all<Probe>("select size, outcome from {its_probes} group by size, outcome order by max(id)")
-  )
+  // Only the last probe of each size, outcome and report can affect the evidence.
+  last_of_each = tx.all<Probe>("""
+    select size, outcome, reported_mtu from {its_probes}
+    group by size, outcome, reported_mtu order by max(id)
+    """)
+  evidence = Evidence.of(last_of_each)
   tx.must_change("""
     update {agent.open_retests()}
     set state = 'finished', wanted_size = null, ended_at = {now},
