@@ -206,6 +206,11 @@ pub Migrations is db.Schema {
       "validate_only_a_bounce_reports",
       "alter table probe validate constraint only_a_bounce_reports",
     ).ignorable(),
+    db.step("add_path_smallest_reported", "alter table path add column smallest_reported bigint"),
+
+    // An older build's pass or retest would be refused if it should change the smallest report.
+    db.step("check_evidence_follows_reports", evidence_follows_reports),
+    db.step("check_report_is_counted", report_is_counted).ignorable(),
   ]
 }
 
@@ -227,7 +232,7 @@ const cancel_retests_on_new_mtu: Sql = """
 // plain triggers, because as db_rules they halved the rate of probes. The lock on the path's row
 // already makes its writers take turns.
 
-// By the commit, a new probe has to be its path's last, and to be covered by the evidence.
+// This adds the trigger. Its function is replaced by the one below.
 const probe_is_counted: Sql = """
   create function probe_is_counted() returns trigger language plpgsql as $$
   begin
@@ -245,6 +250,25 @@ const probe_is_counted: Sql = """
   end $$;
   create constraint trigger probe_is_counted after insert on probe
   deferrable initially deferred for each row execute function probe_is_counted()
+  """
+
+// By the commit, a new probe has to be its path's last, and to be covered by the evidence.
+const report_is_counted: Sql = """
+  create or replace function probe_is_counted() returns trigger language plpgsql as $$
+  begin
+    perform from path
+    where id = new.path_id and last_probe_at = new.logged_at and review_at is not null
+      and case new.outcome
+        when 'arrived' then new.size between smallest_arrived and largest_arrived
+          and (largest_missing is null or largest_missing > new.size)
+        when 'bounced' then new.size >= smallest_bounced
+          and (new.reported_mtu is null or new.reported_mtu >= smallest_reported)
+        else new.size between smallest_vanished and largest_missing end;
+    if not found then
+      raise 'probe % is not counted toward its path', new.id;
+    end if;
+    return null;
+  end $$
   """
 
 // This adds the trigger. Its function is replaced by the one below.
@@ -352,11 +376,7 @@ const evidence_follows_counted_probes: Sql = """
   end $$
   """
 
-// A path starts with no evidence. An update that sets probes aside has to come with the retest that
-// it finishes, and to count all of that retest's probes. One that clears or puts off the path's
-// review is a nightly pass. Of the probes that aren't set aside, it has to count exactly the 24
-// hours up to the last, and the earlier ones that aging.stet keeps. Any other update adds the last
-// probe to what was there, which changes nothing if it's been counted already.
+// And so is this one.
 const evidence_follows_retests: Sql = """
   create or replace function evidence_follows_probes() returns trigger language plpgsql as $$
   declare
@@ -418,6 +438,80 @@ const evidence_follows_retests: Sql = """
 
     if expected is distinct from array[new.smallest_arrived, new.largest_arrived,
         new.smallest_bounced, new.smallest_vanished, new.largest_missing] then
+      raise 'the evidence of path % does not follow from its probes', new.id;
+    end if;
+    return null;
+  end $$
+  """
+
+// A path starts with no evidence. An update that sets probes aside has to come with the retest that
+// it finishes, and to count all of that retest's probes. One that clears or puts off the path's
+// review is a nightly pass. Of the probes that aren't set aside, it has to count exactly the 24
+// hours up to the last, and the earlier ones that aging.stet keeps. Any other update adds the last
+// probe to what was there, which changes nothing if it's been counted already.
+const evidence_follows_reports: Sql = """
+  create or replace function evidence_follows_probes() returns trigger language plpgsql as $$
+  declare
+    expected bigint[];
+    is_finishing boolean = new.last_set_aside <> coalesce(old.last_set_aside, 0);
+  begin
+    if is_finishing then
+      perform from retest where path_id = new.id and state = 'finished'
+      having max(last_earlier_probe) = new.last_set_aside;
+      if not found then
+        raise 'no finished retest sets aside those probes of path %', new.id;
+      end if;
+    end if;
+
+    if tg_op = 'INSERT' then
+      expected = array[null, null, null, null, null, null];
+    elsif is_finishing or old.review_at < coalesce(new.review_at, 'infinity') then
+      select array[
+        min(size) filter (where outcome = 'arrived'),
+        max(size) filter (where outcome = 'arrived'),
+        min(size) filter (where outcome = 'bounced'),
+        min(size) filter (where outcome = 'vanished'),
+        max(size) filter (where outcome = 'vanished' and size > arrived_since),
+        min(reported_mtu)]
+      into expected
+      from (
+        select *,
+          min(size) filter (where outcome <> 'arrived') over since as failed_since,
+          min(size) filter (where outcome = 'bounced' and size > arrived_since) over since
+            as bouncing_since
+        from (
+          select *,
+            max(case outcome when 'arrived' then size else 0 end)
+              over (order by is_fresh desc, last_id desc) as arrived_since
+          from (
+            select size, outcome, reported_mtu, max(id) as last_id,
+              is_finishing or max(logged_at) >= new.last_probe_at - interval '24 hours' as is_fresh
+            from probe where path_id = new.id and id > new.last_set_aside
+            group by size, outcome, reported_mtu) last_of_each) in_order
+        window since as (order by is_fresh desc, last_id desc)) judged
+      where is_fresh or case outcome
+        when 'arrived' then failed_since <= size
+          or size > (select effective_mtu from stack where name = new.stack)
+        when 'bounced' then arrived_since >= size
+        else arrived_since >= size or bouncing_since <= size end is not true
+      having is_finishing or new.last_probe_at = old.last_probe_at;
+    else
+      select array[
+        least(old.smallest_arrived, case outcome when 'arrived' then size end),
+        greatest(old.largest_arrived, case outcome when 'arrived' then size end),
+        least(old.smallest_bounced, case outcome when 'bounced' then size end),
+        least(old.smallest_vanished, case outcome when 'vanished' then size end),
+        case
+          when outcome = 'vanished' then greatest(old.largest_missing, size)
+          when outcome = 'bounced' or size < old.largest_missing then old.largest_missing end,
+        least(old.smallest_reported, reported_mtu)]
+      into expected
+      from (select * from probe where path_id = new.id order by id desc limit 1) latest
+      where logged_at = new.last_probe_at;
+    end if;
+
+    if expected is distinct from array[new.smallest_arrived, new.largest_arrived,
+        new.smallest_bounced, new.smallest_vanished, new.largest_missing, new.smallest_reported] then
       raise 'the evidence of path % does not follow from its probes', new.id;
     end if;
     return null;

@@ -155,7 +155,7 @@ test "the database refuses a probe that isn't counted toward its path" {
   })
 }
 
-// Saves a probe on path 1 that its evidence already covers, apart from the report.
+// Saves a probe on path 1 that its evidence already covers, apart from the report, and counts that.
 fn can_report(size: Int, outcome: Str, reported_mtu: Int) -> Bool {
   now = Clock.now()
   commits([
@@ -163,7 +163,7 @@ fn can_report(size: Int, outcome: Str, reported_mtu: Int) -> Bool {
       insert into probe (path_id, size, outcome, reported_mtu, logged_at)
       values (1, {size}, {outcome}, {reported_mtu}, {now})
       """,
-    "update path set last_probe_at = {now} where id = 1",
+    "update path set last_probe_at = {now}, smallest_reported = {reported_mtu} where id = 1",
   ])
 }
 
@@ -172,6 +172,36 @@ test "the database refuses a report, unless it's a bounce's and is from 1 to bel
     expect not can_report(1200, "arrived", 1100) and not can_report(1300, "vanished", 1100)
     expect not can_report(1500, "bounced", 0) and not can_report(1500, "bounced", 1500)
     expect can_report(1500, "bounced", 1499) and can_report(1500, "bounced", 1)
+  })
+}
+
+test "the database refuses a smallest report that a path's probes don't give" {
+  with_a_black_hole(() => {
+    expect not commits(["update path set smallest_reported = 1250 where id = 1"])
+    expect can_report(1500, "bounced", 1250)
+    expect not can_report(1500, "bounced", 1251)
+
+    // Nor can a pass lose it or change it.
+    for wrong in [none, some(1249), some(1251)] {
+      expect not commits(["update path set smallest_reported = {wrong} where id = 1"])
+      expect not commits([
+        "update path set smallest_reported = {wrong}, review_at = null where id = 1",
+      ])
+    }
+
+    expect commits(["update path set review_at = null where id = 1"])
+
+    // A report can't hide behind a later probe that has none.
+    now = Clock.now()
+    for (reported_mtu, is_counted) in [(1249, false), (1250, true)] {
+      expect is_counted == commits([
+        """
+          insert into probe (path_id, size, outcome, reported_mtu, logged_at)
+          values (1, 1500, 'bounced', {reported_mtu}, {now}), (1, 1500, 'bounced', null, {now})
+          """,
+        "update path set last_probe_at = {now}, review_at = {now} where id = 1",
+      ])
+    }
   })
 }
 

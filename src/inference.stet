@@ -25,6 +25,7 @@ pub data Evidence is Json, Row {
   // The largest probe that vanished with none as large arriving since. Going by this keeps one
   // lost packet from being called a black hole, while an old arrival can't hide a new one.
   largest_missing: PacketSize? = none,
+  smallest_reported: PacketSize? = none,
 }
 
 // `probes` are in the order that they were logged.
@@ -50,7 +51,15 @@ pub fn Evidence.after(self, probe: Probe) -> Evidence {
         none
       },
     }
-    :bounced => Evidence { ..self, smallest_bounced: min(size, @smallest_bounced else size) }
+    :bounced => Evidence {
+      ..self,
+      smallest_bounced: min(size, @smallest_bounced else size),
+      smallest_reported: if probe.reported_mtu is some(mtu) {
+        min(mtu, @smallest_reported else mtu)
+      } else {
+        @smallest_reported
+      },
+    }
     :vanished => Evidence {
       ..self,
       smallest_vanished: min(size, @smallest_vanished else size),

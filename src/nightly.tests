@@ -1,6 +1,8 @@
 import keys { FakeKeys }
 import server/scenarios { kill, start, wait }
-import ./scenes { add_agent, at, found, log_in, probe, skip_to, with_core_stack, with_server }
+import ./scenes {
+  add_agent, at, found, log_in, probe, report, skip_to, with_core_stack, with_server,
+}
 
 with Keys, KeyChecks = FakeKeys.with_keys([("DATABASE_URL", "".bytes)])
 
@@ -154,5 +156,26 @@ test "a stale arrival stops counting once it's too large for its stack" with sce
 
     skip_to("2027-03-03T03:00:00Z")
     expect log_in("admin").get("/paths/1").int_at("inferred_mtu") == 1399
+  })
+}
+
+test "a stale report counts until a probe as large as its bounce arrives" with scenarios {
+  (arrival, smallest_reported) = each((1399, 1340), (1400, 1380))
+  with_server(() => {
+    agent = add_agent(with_core_stack(), "edge1", "ams")
+    _ = report(agent, 1400, "1340")
+    skip_to("2027-03-02T12:00:00Z")
+    _ = probe(agent, arrival, "arrived")
+
+    // Later bounces of the same size neither hide its report nor keep it alive.
+    for mtu in ["1380", "null"] { _ = report(agent, 1400, mtu) }
+    expect log_in("admin").get("/paths/1").int_at("evidence.smallest_reported") == 1340
+
+    skip_to("2027-03-03T03:00:00Z")
+    expect log_in("admin").get("/paths/1").int_at("evidence.smallest_reported") == smallest_reported
+
+    // The path only goes stale if the database accepts its pass.
+    skip_to("2027-03-04T03:00:00Z")
+    expect found(log_in("admin"), "is_stale=true") == [1]
   })
 }

@@ -33,7 +33,7 @@ pub fn all_paths(engineer: Engineer) -> sql.Rows<PathRow> {
     select
       path.id, agent.site, agent.host, path.target, path.stack, stack.effective_mtu as stack_mtu,
       path.status, path.smallest_arrived, path.largest_arrived, path.smallest_bounced,
-      path.smallest_vanished, path.largest_missing, path.last_probe_at,
+      path.smallest_vanished, path.largest_missing, path.smallest_reported, path.last_probe_at,
       path.review_at is null as is_stale, retest.reason as retest
     from {access.paths(engineer)}
     join {access.agents(engineer)} on agent.id = path.agent_id
@@ -109,6 +109,7 @@ fn table_for(engineer: Engineer, name: Str) -> db_query.Table {
         column("smallest_bounced", :int),
         column("smallest_vanished", :int),
         column("largest_missing", :int),
+        column("smallest_reported", :int),
         column("last_probe_at", :time),
         column("is_stale", :bool),
         column("retest", :text),

@@ -69,6 +69,8 @@ test "paths are found by their reports" {
     agent = add_agent(admin, "edge3", "lhr")
     for mtu in ["1380", "1340"] { _ = report(agent, 1400, mtu, target: mtu) }
     expect found(admin, filtered("probes.any(reported_mtu = 1380)")) == [5]
+    expect found(admin, filtered("smallest_reported < 1380")) == [6]
+    expect found(admin, "site=lhr&sort=smallest_reported") == [6, 5]
   })
 }
 

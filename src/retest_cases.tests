@@ -5,7 +5,7 @@ import tasks
 import server/scenarios { Reply, TestClient, wait }
 import server/test_db
 import ./scenes {
-  add_agent, add_engineer, column_of, log_in, open_retests, probe, skip, with_core_stack,
+  add_agent, add_engineer, column_of, log_in, open_retests, probe, report, skip, with_core_stack,
   with_server,
 }
 
@@ -203,6 +203,21 @@ test "a probe that a pass has dropped counts again when its retest finishes, unt
     expect probe(agent, 1400, "arrived").text_at("path_status") == "inconsistent"
     expect after_a_pass() == "healthy/1400"
     expect results(log_in("admin")) == ["finished black_hole/1300 inconsistent/null"]
+  })
+}
+
+test "a retest that finishes keeps its own reports, and sets the earlier ones aside" {
+  with_a_black_hole((admin, agent) => {
+    _ = report(agent, 1500, "1340")
+    _ = open_retests(admin, [1])
+    for mtu in ["1450", "1420", "null"] { _ = report(agent, 1500, mtu) }
+    log(agent, 2, 1400, "arrived")
+    expect admin.get("/paths/1").int_at("evidence.smallest_reported") == 1340
+
+    log(agent, 1, 1400, "arrived")
+    expect admin.get("/paths/1").int_at("evidence.smallest_reported") == 1420
+    skip(24h)
+    expect log_in("admin").get("/paths/1").int_at("evidence.smallest_reported") == 1420
   })
 }
 
