@@ -68,13 +68,15 @@ pub fn Evidence.after(self, probe: Probe) -> Evidence {
   }
 }
 
-// The stack's effective MTU if the probes agree with it, and otherwise the largest size that's
-// known to get through. It's none if nothing arrived, or if a probe that vanished was no larger
-// than one that arrived, since no number is then at least the one and below the other.
+// The smallest report if it's below the stack's effective MTU and the probes agree with it, or else
+// that MTU if they agree with that, and otherwise the largest size that's known to get through.
+// It's none if nothing arrived, or if a probe that vanished was no larger than one that arrived,
+// since no number is then at least the one and below the other.
 pub fn Evidence.inferred_mtu(self, stack_mtu: PacketSize) -> PacketSize? {
   largest = try @largest_arrived
   if @smallest_vanished is some(vanished) and vanished <= largest { return none }
-  if stack_mtu >= largest and not @has_failure_up_to(stack_mtu) { stack_mtu } else { largest }
+  if @smallest_reported is some(mtu) and mtu < stack_mtu and @agrees_with(mtu) { return mtu }
+  if @agrees_with(stack_mtu) { stack_mtu } else { largest }
 }
 
 pub fn Evidence.status(self) -> Status {
@@ -82,6 +84,11 @@ pub fn Evidence.status(self) -> Status {
   if @largest_missing is some(missing) and missing > smallest { return :black_hole }
   if @largest_arrived is some(largest) and @has_failure_up_to(largest) { return :inconsistent }
   :healthy
+}
+
+// Whether every probe of up to `mtu` bytes arrived, and no larger one did.
+fn Evidence.agrees_with(self, mtu: PacketSize) -> Bool {
+  (@largest_arrived is not some(largest) or largest <= mtu) and not @has_failure_up_to(mtu)
 }
 
 fn Evidence.has_failure_up_to(self, size: PacketSize) -> Bool {

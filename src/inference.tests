@@ -2,6 +2,10 @@ fn arrived(size: PacketSize) -> Probe { Probe { size, outcome: :arrived } }
 fn bounced(size: PacketSize) -> Probe { Probe { size, outcome: :bounced } }
 fn vanished(size: PacketSize) -> Probe { Probe { size, outcome: :vanished } }
 
+fn reported(size: PacketSize, reported_mtu: PacketSize) -> Probe {
+  Probe { size, outcome: :bounced, reported_mtu }
+}
+
 // On a stack whose effective MTU is 1400.
 fn verdict(probes: [Probe]) -> (Status, PacketSize?) {
   evidence = Evidence.of(probes)
@@ -40,4 +44,28 @@ test "a size that used to arrive doesn't hide that it now fails" {
 
 test "a lost small packet doesn't hide a black hole" {
   expect verdict([vanished(1500), vanished(64), arrived(1200)]) == (:black_hole, none)
+}
+
+test "the smallest report is used if it's below the stack's MTU" {
+  expect verdict([arrived(1200), reported(1400, 1399)]) == (:healthy, 1399)
+  expect verdict([reported(1400, 1340), reported(1400, 1380), arrived(1200)]) == (:healthy, 1340)
+  expect verdict([arrived(1200), reported(1500, each(1400, 1401))]) == (:healthy, 1400)
+  expect verdict([arrived(1450), reported(1500, 1480)]) == (:healthy, 1450)
+  expect verdict([reported(1400, 1380)]) == (:nothing_arrived, none)
+}
+
+test "a report isn't used if a probe no larger bounced or vanished" {
+  probes: [Probe] = [arrived(1200), reported(1400, 1380)]
+  expect verdict(probes + [bounced(1381)]) == (:healthy, 1380)
+  expect verdict(probes + [bounced(1380)]) == (:healthy, 1200)
+  expect verdict(probes + [vanished(1381)]) == (:black_hole, 1380)
+  expect verdict(probes + [vanished(1380)]) == (:black_hole, 1200)
+  expect verdict(probes + [vanished(1200)]) == (:inconsistent, none)
+}
+
+test "a report isn't used if a larger probe arrived, and a larger report doesn't take its place" {
+  expect verdict([arrived(1380), reported(1500, 1380)]) == (:healthy, 1380)
+  expect verdict([arrived(1381), reported(1400, 1380)]) == (:healthy, 1381)
+  expect verdict([arrived(1381), reported(1500, 1380)]) == (:healthy, 1400)
+  expect verdict([arrived(1200), reported(1400, 1), reported(1400, 1380)]) == (:healthy, 1200)
 }

@@ -2,27 +2,15 @@
 import csv
 import keys { FakeKeys }
 import tasks
-import server/scenarios { Reply, TestClient, wait }
+import server/scenarios { TestClient, wait }
 import server/test_db
 import ./scenes {
-  add_agent, add_engineer, column_of, log_in, open_retests, probe, report, skip, with_core_stack,
-  with_server,
+  add_agent, add_engineer, after_a_pass, column_of, log_in, open_retests, pair, path_is, probe,
+  report, skip, with_core_stack, with_server,
 }
 
 with scenarios
 with Keys, KeyChecks = FakeKeys.with_keys([("DATABASE_URL", "".bytes)])
-
-// Returns a status and an inferred MTU, such as "healthy/1400".
-fn pair(reply: Reply, prefix: Str = "") -> Text {
-  "{reply.text_at("{prefix}status")}/{reply.json_at("{prefix}inferred_mtu")}"
-}
-
-fn path_is(engineer: TestClient, id: Int = 1) -> Text { pair(engineer.get("/paths/{id}")) }
-
-fn after_a_pass() -> Text {
-  skip(24h)
-  path_is(log_in("admin"))
-}
 
 // Returns each retest's state, `before` and `after`, newest first.
 fn results(engineer: TestClient, query: Str = "") -> List<Text> {

@@ -161,3 +161,15 @@ pub fn found(engineer: TestClient, query: Str) -> List<Int> {
   page = engineer.get("/paths?{query}")
   List.filled_by(Size(page.int_at("items.size")), i => page.int_at("items.{i}.id"))
 }
+
+// Returns a status and an inferred MTU, such as "healthy/1400".
+pub fn pair(reply: Reply, prefix: Str = "") -> Text {
+  "{reply.text_at("{prefix}status")}/{reply.json_at("{prefix}inferred_mtu")}"
+}
+
+pub fn path_is(engineer: TestClient, id: Int = 1) -> Text { pair(engineer.get("/paths/{id}")) }
+
+pub fn after_a_pass() -> Text {
+  skip(24h)
+  path_is(log_in("admin"))
+}
