@@ -85,7 +85,10 @@ test "whatever fails, a probe is saved along with its effect on its path, or not
 
 // Sizes close around the stack's MTU of 1400, so that ties are common.
 type NearMtu = Int where 1398 <= it <= 1402
-data Sent { size: NearMtu, outcome: Outcome }
+type Shortfall = Int where 1 <= it <= 4
+
+// If it bounces, it reports its size less any `shortfall`.
+data Sent { size: NearMtu, outcome: Outcome, shortfall: Shortfall? }
 type History = List<Sent> where 1 <= it.size <= 8
 
 // The spec's two rules, checked on what the server replies. It's from the spec's words alone.
@@ -111,7 +114,13 @@ test "any probes leave a path that keeps the rules, before and after a pass" (hi
   with_server(() => {
     agent = add_agent(with_core_stack(), "edge1", "ams")
     for sent in history {
-      expect probe(agent, sent.size, sent.outcome.name).status() == 201
+      reply = if sent.outcome == :bounced and sent.shortfall is some(bytes) {
+        report(agent, sent.size, "{sent.size - bytes}")
+      } else {
+        probe(agent, sent.size, sent.outcome.name)
+      }
+
+      expect reply.status() == 201
     }
 
     expect_the_rules_hold(history)

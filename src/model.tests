@@ -5,7 +5,7 @@ import keys { FakeKeys }
 import random
 import server/scenarios { TestClient }
 import ./scenes {
-  add_agent, at, define, log_in, open_retests, probe, skip, with_core_stack, with_server,
+  add_agent, at, define, log_in, open_retests, probe, report, skip, with_core_stack, with_server,
 }
 
 with scenarios
@@ -21,19 +21,36 @@ table Route    | agent: Int | stack: Str | target: Str | stack_mtu: Int {
 
 type Fate = arrived | bounced | vanished
 type NearMtu = Int where 1398 <= it <= 1402
+type Shortfall = Int where 1 <= it <= 4
 type Hours = Int where 0 <= it <= 30
 
 // What follows a step's probe, on the same path. When the agent answers once, its probe has the
 // step's fate. When it answers all, only those as large as the step's size do, and the rest arrive.
 type Sequel = nothing | open_retest | cancel_retest | answer_once | answer_all
 
-// A probe, and how long it is until the next step.
-data Step { route: Route, size: NearMtu, fate: Fate, sequel: Sequel = :nothing, pause: Hours }
+// A probe, and how long it is until the next step. If there's a `shortfall`, each of the step's
+// bounces reports that much less than its size.
+data Step {
+  route: Route,
+  size: NearMtu,
+  fate: Fate,
+  shortfall: Shortfall? = none,
+  sequel: Sequel = :nothing,
+  pause: Hours,
+}
+
 type History = List<Step> where 1 <= it.size <= 10
 
 // ## The model
 
-data ModelProbe { id: Int, size: Int, fate: Fate, time: Moment, counts: Bool = true }
+data ModelProbe {
+  id: Int,
+  size: Int,
+  fate: Fate,
+  reported: Int?,
+  time: Moment,
+  counts: Bool = true,
+}
 
 // `first` is the position in its path's probes of its own first one.
 data ModelRetest { id: Int, first: Int, before: Text, state: Text = "open", after: Text = "null" }
@@ -45,6 +62,10 @@ data ModelPath {
   is_stale: Bool = false,
   open: ModelRetest? = none,
   ended: List<ModelRetest> = [],
+
+  // These show that a history got that far.
+  has_used_a_report: Bool = false,
+  has_lost_its_smallest_report: Bool = false,
 }
 
 fn ModelPath.is_overruled(self, earlier: ModelProbe) -> Bool {
@@ -59,7 +80,7 @@ fn ModelPath.is_overruled(self, earlier: ModelProbe) -> Bool {
 }
 
 fn ModelPath.make_pass(edit self, now: Moment, stack_mtu: Int) {
-  last = @probes[@probes.size - 1].time
+  (last, reported) = (@probes[@probes.size - 1].time, @smallest_reported())
   for index in 0..@probes.size {
     each = @probes[index]
     is_too_large = each.fate == :arrived and each.size > stack_mtu
@@ -67,6 +88,7 @@ fn ModelPath.make_pass(edit self, now: Moment, stack_mtu: Int) {
   }
 
   @is_stale = now - last > 24h
+  if @smallest_reported() != reported { @has_lost_its_smallest_report = true }
 }
 
 fn ModelPath.counted(self, fate: Fate) -> List<ModelProbe> {
@@ -90,7 +112,21 @@ fn ModelPath.status(self) -> Str {
   if failed.any(lost => arrived.any(size => size >= lost)) { "inconsistent" } else { "healthy" }
 }
 
+fn ModelPath.smallest_reported(self) -> Int? {
+  @counted(:bounced).filter_map(each => each.reported).min()
+}
+
+fn ModelPath.usable_report(self, stack_mtu: Int) -> Int? {
+  reported = try @smallest_reported()
+  if @sizes(:arrived).is_empty() or reported >= stack_mtu { return none }
+  if @sizes(:bounced).any(size => size <= reported) { return none }
+  if @sizes(:arrived).any(size => size > reported) { return none }
+  if @sizes(:vanished).any(size => size <= reported) { return none }
+  reported
+}
+
 fn ModelPath.inferred_mtu(self, stack_mtu: Int) -> Int? {
+  if @usable_report(stack_mtu) is some(reported) { return reported }
   largest = try @sizes(:arrived).max()
   if @sizes(:vanished).any(lost => lost <= largest) { return none }
   failed = @sizes(:bounced) + @sizes(:vanished)
@@ -141,6 +177,7 @@ fn ModelPath.evidence_json(self) -> Text {
     ("smallest_bounced", @sizes(:bounced).min()),
     ("smallest_vanished", @sizes(:vanished).min()),
     ("largest_missing", @missing().max()),
+    ("smallest_reported", @smallest_reported()),
   ]
   "\{{sizes.filter_map(((name, size)) => "\"{name}\":{try size}").join(",")}}"
 }
@@ -218,10 +255,17 @@ fn expect_no_harm(engineer: TestClient, path: ModelPath, stack_mtu: Int) {
   }
 }
 
-fn send(agent: TestClient, route: Route, edit path: ModelPath, size: Int, fate: Fate) {
-  time = Clock.now()
-  reply = probe(agent, size, fate.name, route.stack, route.target)
-  path.log(ModelProbe { id: reply.int_at("id"), size, fate, time }, route.stack_mtu)
+fn send(agent: TestClient, step: Step, edit path: ModelPath, size: Int, fate: Fate) {
+  (route, time) = (step.route, Clock.now())
+  reported = if fate == :bounced { step.shortfall.map(bytes => size - bytes) } else { none }
+  reply = if reported is some(mtu) {
+    report(agent, size, "{mtu}", fate.name, route.stack, route.target)
+  } else {
+    probe(agent, size, fate.name, route.stack, route.target)
+  }
+
+  path.log(ModelProbe { id: reply.int_at("id"), size, fate, reported, time }, route.stack_mtu)
+  if path.usable_report(route.stack_mtu) is not none { path.has_used_a_report = true }
   expect reply.int_at("path_id") == path.id and reply.text_at("path_status") == path.status()
 }
 
@@ -242,10 +286,10 @@ fn play_sequel(engineer: TestClient, agent: TestClient, step: Step, edit path: M
       path.ended.push(ModelRetest { ..retest, state: "cancelled" })
     }
     :answer_once => if path.wanted(stack_mtu) is some(size) {
-      send(agent, step.route, edit path, size, step.fate)
+      send(agent, step, edit path, size, step.fate)
     }
     :answer_all => while path.wanted(stack_mtu) is some(size) {
-      send(agent, step.route, edit path, size, if size < step.size { :arrived } else { step.fate })
+      send(agent, step, edit path, size, if size < step.size { :arrived } else { step.fate })
     }
   }
 }
@@ -260,7 +304,7 @@ fn play(history: [Step]) -> Map<Route, ModelPath> {
     (route, time) = (step.route, Clock.now())
     new_id = model.size + 1
     edit path = model.get_or_insert(route, ModelPath { id: new_id })
-    send(agents[route.agent], route, edit path, step.size, step.fate)
+    send(agents[route.agent], step, edit path, step.size, step.fate)
     play_sequel(engineer, agents[route.agent], step, edit path)
 
     if step.pause > 0 {
@@ -280,8 +324,11 @@ fn play(history: [Step]) -> Map<Route, ModelPath> {
   // A probe that no longer counts is still listed.
   for _, path in model {
     page = engineer.get("/paths/{path.id}/probes")
-    ids = List.filled_by(Size(page.int_at("items.size")), i => page.int_at("items.{i}.id"))
-    expect ids == (path.set_aside + path.probes).reversed().map(each => each.id)
+    listed = List.filled_by(Size(page.int_at("items.size")), i => {
+      (page.int_at("items.{i}.id"), page.json_at("items.{i}.reported_mtu").to_int())
+    })
+
+    expect listed == (path.set_aside + path.probes).reversed().map(each => (each.id, each.reported))
   }
 
   model
@@ -338,5 +385,42 @@ test "the server agrees with the model over two weeks of retests" {
     expect model.any((_, path) => path.set_aside.any(each => each.size == 68))
     expect model.any((_, path) => path.ended.any(retest => retest.state == "cancelled"))
     expect model.any((_, path) => path.probes.any(each => not each.counts))
+  })
+}
+
+// A report is only used if the probes agree with it, so here most of the small ones arrive.
+test "the server agrees with the model over weeks of reports" {
+  set_time_limit(5m)
+  var rng = random.new(1)
+  pauses: [Hours] = [0, 0, 0, 0, 0, 3, 14, 26]
+  shortfalls: [Shortfall?] = [none, none, 1, 1, 2, 3]
+  sequels: [Sequel] = [
+    :nothing,
+    :nothing,
+    :nothing,
+    :nothing,
+    :open_retest,
+    :open_retest,
+    :answer_once,
+    :answer_all,
+  ]
+  history = List.filled_by(120, _ => {
+    size = 1398 + rng.below(5)
+    usual: Fate = if size < 1399 + rng.below(2) { :arrived } else { :bounced }
+    Step {
+      route: Route.all[rng.below(4)],
+      size,
+      fate: if rng.below(4) == 0 { Fate.all[rng.below(3)] } else { usual },
+      shortfall: shortfalls[rng.below(6)],
+      sequel: sequels[rng.below(8)],
+      pause: pauses[rng.below(8)],
+    }
+  })
+
+  with_server(() => {
+    model = play(history)
+    expect model.any((_, path) => path.has_used_a_report)
+    expect model.any((_, path) => path.set_aside.any(each => each.reported is not none))
+    expect model.any((_, path) => path.has_lost_its_smallest_report)
   })
 }
