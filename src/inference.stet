@@ -106,6 +106,7 @@ pub spec fn sums_up(evidence: Evidence, probes: [Probe]) -> Bool {
     and is_smallest(evidence.smallest_bounced, :bounced, probes)
     and is_smallest(evidence.smallest_vanished, :vanished, probes)
     and is_largest_missing(evidence.largest_missing, probes)
+    and is_smallest_reported(evidence.smallest_reported, probes)
 }
 
 spec fn is_smallest(found: PacketSize?, outcome: Outcome, probes: [Probe]) -> Bool {
@@ -130,6 +131,22 @@ spec fn is_largest_missing(found: PacketSize?, probes: [Probe]) -> Bool {
     and every at in 0..probes.size {
       if is_missing(probes, at) { probes[at].size <= size }
     }
+}
+
+spec fn is_smallest_reported(found: PacketSize?, probes: [Probe]) -> Bool {
+  mtu = found else return every probe in probes {
+    if probe.outcome == :bounced { probe.reported_mtu is none }
+  }
+
+  was_reported(mtu, probes) and every probe in probes {
+    if probe.outcome == :bounced and probe.reported_mtu is some(other) { mtu <= other }
+  }
+}
+
+spec fn was_reported(mtu: PacketSize, probes: [Probe]) -> Bool {
+  any probe in probes {
+    probe.outcome == :bounced and probe.reported_mtu == some(mtu)
+  }
 }
 
 // Whether the probe at `at` vanished, and none as large has arrived since.
@@ -167,13 +184,15 @@ pub proof fn the_mtu_fits_the_probes(evidence: Evidence, probes: [Probe], stack_
     }
   }
 
-  // Nobody is told to send a size that has never got through, unless the stack's definition
-  // promises it and no probe that small has failed.
+  // Nobody is told to send a size that has never got through, unless no probe that small has
+  // failed, and the stack's definition promises it or a bounce reported it and the stack has room
+  // for it.
   claim if evidence.inferred_mtu(stack_mtu) is some(mtu) {
     (any probe in probes { probe.outcome == :arrived and probe.size == mtu })
-      or (mtu == stack_mtu and every probe in probes {
-        if probe.outcome != :arrived { probe.size > mtu }
-      })
+      or ((mtu == stack_mtu or (mtu < stack_mtu and was_reported(mtu, probes)))
+        and every probe in probes {
+          if probe.outcome != :arrived { probe.size > mtu }
+        })
   }
 }
 
@@ -181,12 +200,22 @@ pub proof fn the_mtu_is_as_documented(evidence: Evidence, probes: [Probe], stack
   require sums_up(evidence, probes)
 
   spec mtu = evidence.inferred_mtu(stack_mtu)
-  spec agrees = every probe in probes { (probe.outcome == :arrived) == (probe.size <= stack_mtu) }
   claim if not has_arrival(probes) { mtu is none }
 
-  // A path isn't given less than its stack's MTU unless a probe says so.
-  claim if has_arrival(probes) and agrees { mtu == some(stack_mtu) }
-  claim if mtu is not none and not agrees { is_largest_arrived(mtu, probes) }
+  // `sums_up` says that this is the smallest report.
+  spec reported = evidence.smallest_reported
+  spec is_usable = reported is some(size) and size < stack_mtu and all_agree(size, probes)
+  claim if has_arrival(probes) and is_usable { mtu == reported }
+
+  // Otherwise reports have no part in it. A path isn't given less than its stack's MTU unless a
+  // probe says so.
+  spec agrees = all_agree(stack_mtu, probes)
+  claim if has_arrival(probes) and not is_usable and agrees { mtu == some(stack_mtu) }
+  claim if mtu is not none and not is_usable and not agrees { is_largest_arrived(mtu, probes) }
+}
+
+spec fn all_agree(mtu: Int, probes: [Probe]) -> Bool {
+  every probe in probes { (probe.outcome == :arrived) == (probe.size <= mtu) }
 }
 
 spec fn has_arrival(probes: [Probe]) -> Bool {
@@ -243,4 +272,11 @@ pub proof fn the_other_statuses_are_as_documented(evidence: Evidence, probes: [P
 
 spec fn has_arrival_as_large(failed: Probe, probes: [Probe]) -> Bool {
   any probe in probes { probe.outcome == :arrived and probe.size >= failed.size }
+}
+
+// `a` and `b` are the same probes, apart from their reports.
+pub proof fn reports_change_no_status(of_a: Evidence, a: [Probe], of_b: Evidence, b: [Probe]) {
+  require sums_up(of_a, a) and sums_up(of_b, b) and a.size == b.size
+  require every at in 0..a.size { a[at].size == b[at].size and a[at].outcome == b[at].outcome }
+  claim of_a.status() == of_b.status()
 }
