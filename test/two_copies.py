@@ -67,6 +67,21 @@ def every_racing_probe_counts(admin):
     assert len(call(200, "GET", f"/paths/{path_id}/probes", admin)["items"]) == 500
 
 
+def the_smallest_racing_report_is_used(admin):
+    key = add_agent(admin, "edge8", "ams")
+    path_id = call(201, "POST", "/probes", key, {"stack": "core", "size": 1000, "outcome": "arrived"})["path_id"]
+
+    def send(mtu):
+        probe = {"stack": "core", "size": 1476, "outcome": "bounced", "reported_mtu": mtu}
+        call(201, "POST", "/probes", key, probe, copy=mtu % 2)
+
+    with ThreadPoolExecutor(16) as pool:
+        list(pool.map(send, range(1475, 1275, -1)))
+
+    path = call(200, "GET", f"/paths/{path_id}", admin)
+    assert (path["status"], path["inferred_mtu"]) == ("healthy", 1276), path
+
+
 def racing_repeats_are_logged_once(admin):
     agent = call(201, "POST", "/agents", admin, {"host": "edge2", "site": "ams"})["id"]
     keys = [call(201, "POST", f"/agents/{agent}/keys", admin, {"password": PASSWORD})["key"] for _ in PORTS]
@@ -81,6 +96,18 @@ def racing_repeats_are_logged_once(admin):
         replies = list(pool.map(send, range(200)))
 
     assert replies[0::2] == replies[1::2]
+
+    # Then with the same agent key, and a null report in just one of the two.
+    def send_with_one_key(attempt):
+        number, copy = divmod(attempt, 2)
+        body = {**probe, "target": "fra", **({"reported_mtu": None} if copy else {})}
+        return call(201, "POST", "/probes", keys[0], body, copy, idempotency_key=f"fra{number}")
+
+    with ThreadPoolExecutor(16) as pool:
+        twins = list(pool.map(send_with_one_key, range(200)))
+
+    assert twins[0::2] == twins[1::2]
+    assert len(call(200, "GET", f"/paths/{twins[0]['path_id']}/probes", admin)["items"]) == 100
     call(400, "POST", "/probes", keys[0], probe, idempotency_key="")
     assert len(call(200, "GET", f"/paths/{replies[0]['path_id']}/probes", admin)["items"]) == 100
 
@@ -109,6 +136,15 @@ def the_largest_inputs_work(admin):
         call(201, "POST", "/probes", key, probe)
     (row,) = csv.DictReader(io.StringIO(call(200, "GET", f"/suspects.csv?stack={name}", admin)))
     assert (row["target"], row["inferred_mtu"]) == (text, str(LARGEST - 1)), row
+
+    bounce = {"stack": name, "size": LARGEST, "outcome": "bounced"}
+    for too_large in (LARGEST, LARGEST + 1):
+        call(400, "POST", "/probes", key, {**bounce, "reported_mtu": too_large})
+    path_id = call(201, "POST", "/probes", key, {"stack": name, "size": 1, "outcome": "arrived"})["path_id"]
+    for reported, inferred in [(LARGEST - 1, LARGEST - 100), (LARGEST - 101, LARGEST - 101)]:
+        call(201, "POST", "/probes", key, {**bounce, "reported_mtu": reported})
+        path = call(200, "GET", f"/paths/{path_id}", admin)
+        assert (path["evidence"]["smallest_reported"], path["inferred_mtu"]) == (reported, inferred), path
 
 
 def a_long_sheet_has_every_suspect(admin):
@@ -259,6 +295,7 @@ try:
     wait_until_up(1)
     token = log_in()
     every_racing_probe_counts(token)
+    the_smallest_racing_report_is_used(token)
     racing_repeats_are_logged_once(token)
     the_largest_inputs_work(token)
     a_long_sheet_has_every_suspect(token)
