@@ -62,9 +62,9 @@
 - A tunnel type can't be removed while a stack uses it, nor a stack once a probe has crossed it.
   Agents, paths, probes and retests are never removed. To retire an agent, revoke its keys.
 - A probe's idempotency key never expires on its path, and holds across all of its agent's keys. Another
-  probe under that key gets 409, even if only its report differs or is missing. A null report is the same as a
-  missing one. A repeat's `path_status` may be the first reply's or the current one.
-- A path's `evidence` leaves out a field that has no value.
+  probe under that key gets 409, even if only its report differs or is missing. Probes are compared by their
+  values, and not by how their JSON is spelled. A repeat's `path_status` may be the first reply's or the current one.
+- A path's `evidence` leaves out a field that has no value. A path's list of probes shows a missing report as null.
 - A probe's time is when the server logged it.
 - A tunnel type's or a stack's name has 1 to 64 ASCII letters, digits or `. _ -`, and starts with a letter
   or a digit. A host, a site or a target has up to 255 characters. All are compared as they're spelled,
