@@ -4,7 +4,7 @@ import keys { FakeKeys }
 import tasks
 import server/scenarios { TestClient }
 import ./scenes {
-  add_agent, after_a_pass, column_of, log_in, open_retests, pair, path_is, probe, report,
+  add_agent, after_a_pass, column_of, log_in, open_retests, pair, path_is, probe, report, skip,
   with_core_stack, with_server,
 }
 
@@ -125,5 +125,47 @@ test "of reports that are logged at once, the smallest is used" {
     sent = ["1380", "1340", "null", "1360"]
     replies = simulate(only: [], () => tasks.map_index(4, i => report(agent, 1400, sent[i])))
     expect replies.all(reply => reply.status() == 201) and path_is(admin) == "healthy/1340"
+  })
+}
+
+test "a path that's been widened past its report has its largest arrival, until it's retested" {
+  with_an_arrival((admin, agent) => {
+    _ = report(agent, 1500, "1300")
+    expect path_is(admin) == "healthy/1300"
+
+    skip(72h)
+    _ = probe(agent, 1350, "arrived")
+    _ = report(agent, 1500, "1380")
+    expect path_is(log_in("admin")) == "healthy/1350" and smallest_reported(log_in("admin")) == 1300
+    for _ in 0..2 { expect after_a_pass() == "healthy/1350" }
+
+    later = log_in("admin")
+    expect pair(open_retests(later, [1]), "items.0.before.") == "healthy/1350"
+    expect column_of(agent.get("/wanted-probes"), "size") == ["1400"]
+    for _ in 0..3 { _ = probe(agent, 1400, "arrived") }
+    expect pair(later.get("/retests"), "items.0.after.") == "healthy/1400"
+  })
+}
+
+test "a report below the stack's MTU that can't be used leaves the largest arrival" {
+  with_an_arrival((admin, agent) => {
+    _ = probe(agent, 1390, "arrived")
+    _ = report(agent, 1500, "1380")
+    expect path_is(admin) == "healthy/1390"
+
+    for target in ["2", "3", "4", "5"] { _ = probe(agent, 1200, "arrived", target: target) }
+    _ = report(agent, 1500, "1380", target: "2")
+    expect path_is(admin, 2) == "healthy/1380"
+    _ = report(agent, 1500, "576", target: "2")
+    expect path_is(admin, 2) == "healthy/1200"
+
+    _ = report(agent, 1500, "576", target: "3")
+    _ = probe(agent, 1450, "vanished", target: "3")
+    sheet = csv.rows(admin.get("/suspects.csv").body, ',')
+    expect sheet[1..].map(row => "{row[0]} {row[5]}/{row[7]}") == ["3 black_hole/1200"]
+
+    _ = report(agent, 1500, "1400", target: "4")
+    _ = report(agent, 1500, "null", target: "5")
+    expect path_is(admin, 4) == "healthy/1400" and path_is(admin, 5) == "healthy/1400"
   })
 }
