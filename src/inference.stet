@@ -196,6 +196,19 @@ pub proof fn the_mtu_fits_the_probes(evidence: Evidence, probes: [Probe], stack_
   }
 }
 
+// Once a router has said that the stack's MTU won't fit, nobody is told to send more than it said,
+// unless a probe as large has got through.
+pub proof fn no_report_is_ignored(evidence: Evidence, probes: [Probe], stack_mtu: PacketSize) {
+  require sums_up(evidence, probes)
+  claim every reported: PacketSize {
+    if was_reported(reported, probes)
+        and reported < stack_mtu
+        and evidence.inferred_mtu(stack_mtu) is some(mtu) {
+      mtu <= reported or any probe in probes { probe.outcome == :arrived and probe.size >= mtu }
+    }
+  }
+}
+
 pub proof fn the_mtu_is_as_documented(evidence: Evidence, probes: [Probe], stack_mtu: PacketSize) {
   require sums_up(evidence, probes)
 
