@@ -1,10 +1,7 @@
 # Notes
 
 ## Open questions about the spec
-- The ticket on reports lists three cases in which a report isn't used. Rule 3 adds two: a probe larger than the
-  report arrived, or one no larger vanished. The path then has the MTU that it would have with no report, even if a
-  larger report would fit. So if 1390 arrives, and 1500 bounces and reports 1380, a stack of 1400 gives 1400. Should
-  that be 1390?
+None.
 
 ## Rules that must always hold
 1. A stack's effective MTU is its link's MTU minus all of its layers' overheads. A stack that this
@@ -37,6 +34,8 @@
     exactly as long as its probe does.
 16. A report never changes a path's status, or the sizes that a retest asks for. A path with no report that counts
     has the MTU that its probes' sizes and outcomes alone give.
+17. While a report below the stack's MTU counts, a path's MTU is never above both its smallest report and its
+    largest arrival.
 
 ## Other rules
 - A path is one agent, one stack and one `target`, which an agent may leave out. Its site is its agent's.

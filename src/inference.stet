@@ -68,15 +68,15 @@ pub fn Evidence.after(self, probe: Probe) -> Evidence {
   }
 }
 
-// The smallest report if it's below the stack's effective MTU and the probes agree with it, or else
-// that MTU if they agree with that, and otherwise the largest size that's known to get through.
+// The lesser of the stack's effective MTU and the smallest report, if the probes agree with that,
+// and otherwise the largest size that's known to get through.
 // It's none if nothing arrived, or if a probe that vanished was no larger than one that arrived,
 // since no number is then at least the one and below the other.
 pub fn Evidence.inferred_mtu(self, stack_mtu: PacketSize) -> PacketSize? {
   largest = try @largest_arrived
   if @smallest_vanished is some(vanished) and vanished <= largest { return none }
-  if @smallest_reported is some(mtu) and mtu < stack_mtu and @agrees_with(mtu) { return mtu }
-  if @agrees_with(stack_mtu) { stack_mtu } else { largest }
+  promised = min(stack_mtu, @smallest_reported else stack_mtu)
+  if @agrees_with(promised) { promised } else { largest }
 }
 
 pub fn Evidence.status(self) -> Status {
@@ -217,13 +217,13 @@ pub proof fn the_mtu_is_as_documented(evidence: Evidence, probes: [Probe], stack
 
   // `sums_up` says that this is the smallest report.
   spec reported = evidence.smallest_reported
-  spec is_usable = reported is some(size) and size < stack_mtu and all_agree(size, probes)
+  spec is_below = reported is some(size) and size < stack_mtu
+  spec is_usable = is_below and reported is some(size) and all_agree(size, probes)
   claim if has_arrival(probes) and is_usable { mtu == reported }
 
-  // Otherwise reports have no part in it. A path isn't given less than its stack's MTU unless a
-  // probe says so.
-  spec agrees = all_agree(stack_mtu, probes)
-  claim if has_arrival(probes) and not is_usable and agrees { mtu == some(stack_mtu) }
+  // A path isn't given less than its stack's MTU unless a probe or a report says so.
+  spec agrees = not is_below and all_agree(stack_mtu, probes)
+  claim if has_arrival(probes) and agrees { mtu == some(stack_mtu) }
   claim if mtu is not none and not is_usable and not agrees { is_largest_arrived(mtu, probes) }
 }
 

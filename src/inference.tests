@@ -66,6 +66,6 @@ test "a report isn't used if a probe no larger bounced or vanished" {
 test "a report isn't used if a larger probe arrived, and a larger report doesn't take its place" {
   expect verdict([arrived(1380), reported(1500, 1380)]) == (:healthy, 1380)
   expect verdict([arrived(1381), reported(1400, 1380)]) == (:healthy, 1381)
-  expect verdict([arrived(1381), reported(1500, 1380)]) == (:healthy, 1400)
+  expect verdict([arrived(1381), reported(1500, 1380)]) == (:healthy, 1381)
   expect verdict([arrived(1200), reported(1400, 1), reported(1400, 1380)]) == (:healthy, 1200)
 }

@@ -129,6 +129,7 @@ fn ModelPath.inferred_mtu(self, stack_mtu: Int) -> Int? {
   if @usable_report(stack_mtu) is some(reported) { return reported }
   largest = try @sizes(:arrived).max()
   if @sizes(:vanished).any(lost => lost <= largest) { return none }
+  if @smallest_reported() is some(reported) and reported < stack_mtu { return largest }
   failed = @sizes(:bounced) + @sizes(:vanished)
   if largest <= stack_mtu and failed.all(lost => lost > stack_mtu) { stack_mtu } else { largest }
 }
