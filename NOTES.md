@@ -1,7 +1,9 @@
 # Notes
 
 ## Open questions about the spec
-None.
+- Rule 18 is met however often a path is probed, but not for any number of kinds of probe, where a kind is a size, an
+  outcome and a report. A pass or a retest's last probe takes 0.1 s on a path with 9,000 kinds, and up to 9 s with
+  200,000. With more, it may not finish while agents probe. Should a size or a report have an upper limit?
 
 ## Rules that must always hold
 1. A stack's effective MTU is its link's MTU minus all of its layers' overheads. A stack that this
@@ -36,6 +38,7 @@ None.
     has the MTU that its probes' sizes and outcomes alone give.
 17. While a report below the stack's MTU counts, a path's MTU is never above both its smallest report and its
     largest arrival.
+18. However long a path's history, its pass and its retest finish while agents keep probing.
 
 ## Other rules
 - A path is one agent, one stack and one `target`, which an agent may leave out. Its site is its agent's.

@@ -155,8 +155,6 @@ pub fn paths_to_review() -> jobs_sql.Times<Paths, tables.Nobody> {
 
 pub fn paths_for_review() -> sql.Writable<Paths, sql.Everyone> { Paths.rows() }
 
-pub fn probes_for_review() -> sql.Rows<Probes> { Probes.rows().read_only() }
-
 pub fn stacks_for_review() -> sql.Rows<Stacks> { Stacks.rows().read_only() }
 
 // ## What adding an admin reaches

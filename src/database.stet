@@ -211,6 +211,22 @@ pub Migrations is db.Schema {
     // An older build's pass or retest would be refused if it should change the smallest report.
     db.step("check_evidence_follows_reports", evidence_follows_reports),
     db.step("check_report_is_counted", report_is_counted).ignorable(),
+    db.step(
+      "index_probe_by_kind",
+      """
+        create index concurrently if not exists probe_by_kind
+        on probe (path_id, size, outcome, coalesce(reported_mtu, 0), id)
+        """,
+    ),
+    db.step(
+      "index_probe_by_kind_and_time",
+      """
+        create index concurrently if not exists probe_by_kind_and_time
+        on probe (path_id, size, outcome, coalesce(reported_mtu, 0), logged_at)
+        """,
+    ),
+    db.step("read_probes_by_kind", read_probes_by_kind).ignorable(),
+    db.step("check_evidence_by_kind", evidence_follows_kinds).ignorable(),
   ]
 }
 
@@ -444,11 +460,7 @@ const evidence_follows_retests: Sql = """
   end $$
   """
 
-// A path starts with no evidence. An update that sets probes aside has to come with the retest that
-// it finishes, and to count all of that retest's probes. One that clears or puts off the path's
-// review is a nightly pass. Of the probes that aren't set aside, it has to count exactly the 24
-// hours up to the last, and the earlier ones that aging.stet keeps. Any other update adds the last
-// probe to what was there, which changes nothing if it's been counted already.
+// And this one.
 const evidence_follows_reports: Sql = """
   create or replace function evidence_follows_probes() returns trigger language plpgsql as $$
   declare
@@ -515,5 +527,135 @@ const evidence_follows_reports: Sql = """
       raise 'the evidence of path % does not follow from its probes', new.id;
     end if;
     return null;
+  end $$
+  """
+
+// A path starts with no evidence. An update that sets probes aside has to come with the retest that
+// it finishes, and to count all of that retest's probes. One that clears or puts off the path's
+// review is a nightly pass. Of the probes that aren't set aside, it has to count exactly the 24
+// hours up to the last, and the earlier ones that aging.stet keeps. Any other update adds the last
+// probe to what was there, which changes nothing if it's been counted already.
+const evidence_follows_kinds: Sql = """
+  create or replace function evidence_follows_probes() returns trigger language plpgsql as $$
+  declare
+    expected bigint[];
+    is_finishing boolean = new.last_set_aside <> coalesce(old.last_set_aside, 0);
+  begin
+    if is_finishing then
+      perform from retest where path_id = new.id and state = 'finished'
+      having max(last_earlier_probe) = new.last_set_aside;
+      if not found then
+        raise 'no finished retest sets aside those probes of path %', new.id;
+      end if;
+    end if;
+
+    if tg_op = 'INSERT' then
+      expected = array[null, null, null, null, null, null];
+    elsif is_finishing or old.review_at < coalesce(new.review_at, 'infinity') then
+      select array[
+        min(size) filter (where outcome = 'arrived'),
+        max(size) filter (where outcome = 'arrived'),
+        min(size) filter (where outcome = 'bounced'),
+        min(size) filter (where outcome = 'vanished'),
+        max(size) filter (where outcome = 'vanished' and size > arrived_since),
+        min(reported_mtu)]
+      into expected
+      from (
+        select *,
+          min(size) filter (where outcome <> 'arrived') over since as failed_since,
+          min(size) filter (where outcome = 'bounced' and size > arrived_since) over since
+            as bouncing_since
+        from (
+          select *,
+            max(case outcome when 'arrived' then size else 0 end)
+              over (order by is_fresh desc, probe_id desc) as arrived_since
+          from last_of_each_kind(new.id, new.last_set_aside, case when is_finishing then '-infinity'
+            else new.last_probe_at - interval '24 hours' end)) in_order
+        window since as (order by is_fresh desc, probe_id desc)) judged
+      where is_fresh or case outcome
+        when 'arrived' then failed_since <= size
+          or size > (select effective_mtu from stack where name = new.stack)
+        when 'bounced' then arrived_since >= size
+        else arrived_since >= size or bouncing_since <= size end is not true
+      having is_finishing or new.last_probe_at = old.last_probe_at;
+    else
+      select array[
+        least(old.smallest_arrived, case outcome when 'arrived' then size end),
+        greatest(old.largest_arrived, case outcome when 'arrived' then size end),
+        least(old.smallest_bounced, case outcome when 'bounced' then size end),
+        least(old.smallest_vanished, case outcome when 'vanished' then size end),
+        case
+          when outcome = 'vanished' then greatest(old.largest_missing, size)
+          when outcome = 'bounced' or size < old.largest_missing then old.largest_missing end,
+        least(old.smallest_reported, reported_mtu)]
+      into expected
+      from last_probe(new.id)
+      where logged_at = new.last_probe_at;
+    end if;
+
+    if expected is distinct from array[new.smallest_arrived, new.largest_arrived,
+        new.smallest_bounced, new.smallest_vanished, new.largest_missing, new.smallest_reported] then
+      raise 'the evidence of path % does not follow from its probes', new.id;
+    end if;
+    return null;
+  end $$
+  """
+
+// ## Reading a long history
+// A transaction that reads many probes keeps conflicting with the agents', and may never commit. So
+// these skip through an index from one kind of probe to the next, where a kind is a size, an
+// outcome and a report. They cost the same however many there are of each.
+//
+// Each query is in an order that only one index gives, and sorting is off. Otherwise Postgres may
+// choose to read the whole path, when its statistics say that's short.
+
+const read_probes_by_kind: Sql = """
+  create function last_probe(of_path bigint) returns setof probe
+  language plpgsql stable set enable_sort = off set enable_incremental_sort = off as $$
+  begin
+    return query
+    select * from probe where path_id between of_path and of_path
+    order by path_id desc, id desc limit 1;
+  end $$;
+
+  create function last_of_each_kind(of_path bigint, after_id bigint, fresh_since timestamptz,
+    smallest bigint = 1, largest bigint = 9223372036854775807)
+  returns table (probe_id bigint, size bigint, outcome text, reported_mtu bigint, is_fresh boolean)
+  language plpgsql stable set enable_sort = off set enable_incremental_sort = off as $$
+  #variable_conflict use_column
+  begin
+    return query
+    with recursive kind as (
+      (select * from probe where path_id = of_path and size between smallest and largest
+        order by size desc, outcome desc, coalesce(reported_mtu, 0) desc, id desc limit 1)
+      union all
+      select lower.* from kind, lateral (
+        select * from probe
+        where path_id = of_path and size >= smallest and (size, outcome, coalesce(reported_mtu, 0))
+          < (kind.size, kind.outcome, coalesce(kind.reported_mtu, 0))
+        order by size desc, outcome desc, coalesce(reported_mtu, 0) desc, id desc limit 1) lower)
+    select id, size, outcome, reported_mtu, logged_at >= fresh_since or (
+      select id from probe
+      where path_id = of_path and size = kind.size and outcome = kind.outcome
+        and coalesce(reported_mtu, 0) = coalesce(kind.reported_mtu, 0)
+        and logged_at >= fresh_since and id > after_id
+      order by logged_at desc limit 1) is not null
+    from kind where id > after_id;
+  end $$;
+  comment on function last_of_each_kind is
+    'A kind is fresh if any of its probes is. That may not be its last, if a clock went back';
+
+  create function first_of_each_kind(of_path bigint, after_id bigint, of_size bigint, how_many bigint)
+  returns setof probe
+  language plpgsql stable set enable_sort = off set enable_incremental_sort = off as $$
+  begin
+    return query
+    select first.* from last_of_each_kind(of_path, after_id, '-infinity', of_size, of_size) kind,
+      lateral (
+        select * from probe
+        where path_id = of_path and size = of_size and outcome = kind.outcome
+          and (coalesce(reported_mtu, 0), id) > (coalesce(kind.reported_mtu, 0), after_id)
+        order by coalesce(reported_mtu, 0), id limit how_many) first
+    where first.reported_mtu is not distinct from kind.reported_mtu;
   end $$
   """

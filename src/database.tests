@@ -301,3 +301,60 @@ test "an upgrade finds a stale path's black hole, which an older build's pass ha
     expect found(log_in("admin"), "status=black_hole&is_stale=true") == [1]
   })
 }
+
+// 600 probes over three paths, in kinds that have from none to dozens. Their times are in no order.
+const scattered_probes: [Sql] = [
+  "insert into stack values ('core', 1400, 1400)",
+  "insert into agent (host, site) values ('edge1', 'ams')",
+  """
+    insert into path (agent_id, stack, target, status, last_probe_at)
+    select 1, 'core', n::text, 'nothing_arrived', now() from generate_series(1, 4) n
+    """,
+  "alter table probe disable trigger probe_is_counted",
+  """
+    insert into probe (path_id, size, outcome, reported_mtu, logged_at)
+    select (array[1, 1, 1, 2, 4])[1 + get_byte(drawn, 0) % 5], 1398 + get_byte(drawn, 1) % 4, outcome,
+      case outcome when 'bounced' then nullif(get_byte(drawn, 2) % 4, 0) end,
+      '2027-01-01Z'::timestamptz + get_byte(drawn, 3) % 50 * interval '1 hour'
+    from generate_series(1, 600) n, sha256(n::text::bytea) drawn,
+      lateral (select (array['arrived', 'bounced', 'vanished'])[1 + get_byte(drawn, 4) % 3]) o (outcome)
+    order by n
+    """,
+]
+
+test "skipping from kind to kind finds just what reading every probe does" {
+  test_db.run(main.main, Migrations.steps, settings: first_admin, inserts: scattered_probes, () => {
+    skipped = test_db.rows("""
+      select path.id, after_id, hours, probe_id, size, outcome, reported_mtu, is_fresh
+      from path, generate_series(0, 600, 60) after_id, generate_series(0, 50, 7) hours,
+        last_of_each_kind(path.id, after_id, '2027-01-01Z'::timestamptz + hours * interval '1 hour')
+      order by 1, 2, 3, 4
+      """)
+    expect skipped.size > 1000
+      and skipped == test_db.rows("""
+        select path_id, after_id, hours, max(id), size, outcome, reported_mtu,
+          max(logged_at) >= '2027-01-01Z'::timestamptz + hours * interval '1 hour'
+        from probe, generate_series(0, 600, 60) after_id, generate_series(0, 50, 7) hours
+        where id > after_id group by path_id, after_id, hours, size, outcome, reported_mtu
+        order by 1, 2, 3, 4
+        """)
+
+    firsts = test_db.rows("""
+      select path.id, after_id, first.id
+      from path, generate_series(0, 600, 60) after_id, generate_series(1397, 1402) of_size,
+        first_of_each_kind(path.id, after_id, of_size, 3) first
+      order by 1, 2, 3
+      """)
+    expect firsts.size > 1000
+      and firsts == test_db.rows("""
+        select path_id, after_id, id
+        from (
+          select *, row_number() over (partition by path_id, after_id, size, outcome, reported_mtu order by id)
+          from probe, generate_series(0, 600, 60) after_id where id > after_id) numbered
+        where row_number <= 3 order by 1, 2, 3
+        """)
+
+    expect test_db.rows("select path.id, last.id from path, last_probe(path.id) last order by 1")
+      == test_db.rows("select path_id, max(id) from probe group by path_id order by 1")
+  })
+}

@@ -54,10 +54,9 @@ fn review(_owner: Text, edit tx: Tx, id: Str) {
   // Going back from the last probe, and not from now, keeps an agent's silence from changing the
   // evidence. Only the last of each size, outcome and report can affect that.
   probes = tx.all<AgedProbe>("""
-    select size, outcome, reported_mtu,
-      max(logged_at) >= {path.last_probe_at - stale_after} as is_fresh
-    from {access.probes_for_review()} where path_id = {path.id} and id > {path.last_set_aside}
-    group by size, outcome, reported_mtu order by is_fresh, max(id)
+    select size, outcome, reported_mtu, is_fresh
+    from last_of_each_kind({path.id}, {path.last_set_aside}, {path.last_probe_at - stale_after})
+    order by is_fresh, probe_id
     """)
   stale_count = probes.count(aged => not aged.is_fresh)
   evidence = Evidence.of(aging.counted(probes.map(aged => aged.probe), stale_count, stack_mtu))

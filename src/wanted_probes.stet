@@ -39,27 +39,35 @@ data OpenRetest is Row { id: Int, stack_mtu: PacketSize, last_earlier_probe: Int
 pub data FreshStart { evidence: Evidence, last_set_aside: Int }
 
 // Call this after saving a probe of the size that its path's retest wants. No other size can move
-// the search on, so those cost the same however long the retest has been open. Returns none unless
-// this finishes it.
+// the search on. Returns none unless this finishes it.
 pub fn advance(agent: ProbeAgent, edit tx: Tx, path_id: Int, now: Moment) -> FreshStart? {
   retest = row.required(
     tx.one<OpenRetest>("select * from {agent.open_retests()} where path_id = {path_id}")
   )
-  its_probes = agent.probes().where("path_id = {path_id} and id > {retest.last_earlier_probe}")
-  first_tries = tx.all<Probe>("""
-    select size, outcome, reported_mtu
-    from (select *, row_number() over (partition by size order by id) as nth from {its_probes}) tried
-    where nth <= {size_search.tries} order by id
-    """)
-  if size_search.wanted(first_tries, retest.stack_mtu) is some(size) {
-    tx.must_change("update {agent.open_retests()} set wanted_size = {size} where id = {retest.id}")
-    return none
+
+  // Follow the search from its start, and read only the sizes that it comes to.
+  var first_tries = List<Probe>()
+  while size_search.wanted(first_tries, retest.stack_mtu) is some(size) {
+    tried = tx.all<Probe>("""
+      select size, outcome, reported_mtu
+      from first_of_each_kind({path_id}, {retest.last_earlier_probe}, {size}, {size_search.tries})
+      order by id limit {size_search.tries}
+      """)
+    if tried.size < size_search.tries {
+      tx.must_change(
+        "update {agent.open_retests()} set wanted_size = {size} where id = {retest.id}"
+      )
+      return none
+    }
+
+    first_tries.extend(tried)
   }
 
   // Only the last probe of each size, outcome and report can affect the evidence.
   last_of_each = tx.all<Probe>("""
-    select size, outcome, reported_mtu from {its_probes}
-    group by size, outcome, reported_mtu order by max(id)
+    select size, outcome, reported_mtu
+    from last_of_each_kind({path_id}, {retest.last_earlier_probe}, '-infinity')
+    order by probe_id
     """)
   evidence = Evidence.of(last_of_each)
   tx.must_change("""
