@@ -7,8 +7,8 @@ import server/test_db
 import ./inference { Status }
 import ./main
 import ./scenes {
-  add_agent, first_admin, found, log_in, make_key, open_retests, probe, skip_to, with_core_stack,
-  with_key, with_server,
+  add_agent, first_admin, found, log_in, make_key, open_retests, path_is, probe, skip_to,
+  with_core_stack, with_key, with_server,
 }
 
 with scenarios
@@ -356,5 +356,32 @@ test "skipping from kind to kind finds just what reading every probe does" {
 
     expect test_db.rows("select path.id, last.id from path, last_probe(path.id) last order by 1")
       == test_db.rows("select path_id, max(id) from probe group by path_id order by 1")
+  })
+}
+
+test "an upgrade puts right the stale paths that missed a change to their stack" {
+  inserts: [Sql] = [
+    "insert into stack values ('core', 1280, 1280)",
+    "insert into agent (host, site) values ('edge1', 'ams')",
+    "alter table path disable trigger evidence_follows_probes",
+    "alter table probe disable trigger probe_is_counted",
+    """
+      insert into path (agent_id, stack, target, smallest_arrived, largest_arrived, status,
+        last_probe_at)
+      values (1, 'core', '', 1200, 1400, 'healthy', '2027-02-10T00:00:00Z')
+      """,
+    """
+      insert into probe (path_id, size, outcome, logged_at)
+      values (1, 1400, 'arrived', '2027-02-07T00:00:00Z'),
+        (1, 1200, 'arrived', '2027-02-10T00:00:00Z')
+      """,
+    "alter table path enable trigger evidence_follows_probes",
+    "alter table probe enable trigger probe_is_counted",
+  ]
+  test_db.run(main.main, Migrations.steps[..34], settings: first_admin, inserts: inserts, () => {
+    admin = log_in("admin")
+    expect found(admin, "is_stale=true") == [1]
+    scenarios.wait(10s)
+    expect path_is(admin) == "healthy/1280" and found(admin, "is_stale=true") == [1]
   })
 }

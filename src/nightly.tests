@@ -1,7 +1,9 @@
+import json
 import keys { FakeKeys }
 import server/scenarios { kill, start, wait }
 import ./scenes {
-  add_agent, at, found, log_in, probe, report, skip_to, with_core_stack, with_server,
+  add_agent, after_a_pass, at, found, log_in, path_is, probe, report, skip, skip_to,
+  with_core_stack, with_server,
 }
 
 with Keys, KeyChecks = FakeKeys.with_keys([("DATABASE_URL", "".bytes)])
@@ -177,5 +179,58 @@ test "a stale report counts until a probe as large as its bounce arrives" with s
     // The path only goes stale if the database accepts its pass.
     skip_to("2027-03-04T03:00:00Z")
     expect found(log_in("admin"), "is_stale=true") == [1]
+  })
+}
+
+fn set_link(link_mtu: Int) {
+  body = json.object().put("link_mtu", link_mtu).put("layers", ["ipsec", "gre"]).finish()
+  expect log_in("admin").put("/stacks/core", body).status() == 200
+}
+
+fn is_stale() -> Bool {
+  admin = log_in("admin")
+  is_listed = found(admin, "is_stale=true") == [1]
+  expect admin.get("/paths/1").json_at("is_stale") == "{is_listed}"
+  is_listed
+}
+
+test "the next pass judges a stale path by its stack's new MTU" with scenarios {
+  changes_the_link = each(true, false)
+  with_server(() => {
+    agent = add_agent(with_core_stack(), "edge1", "ams")
+    _ = probe(agent, 1400, "arrived")
+    skip(72h)
+    _ = probe(agent, 1200, "arrived")
+    skip(72h)
+    expect path_is(log_in("admin")) == "healthy/1400" and is_stale()
+
+    if changes_the_link {
+      set_link(1380)
+    } else {
+      expect log_in("admin").put("/tunnel-types/ipsec", `{"overhead":196}`).status() == 200
+    }
+
+    skip_to("2027-03-08T02:59:00Z")
+    expect path_is(log_in("admin")) == "healthy/1400" and is_stale()
+    wait(1m)
+    expect path_is(log_in("admin")) == "healthy/1280" and is_stale()
+  })
+}
+
+test "a stale path's black hole comes back once its stack has room for the arrival" with scenarios {
+  with_server(() => {
+    agent = add_agent(with_core_stack(), "edge1", "ams")
+    _ = probe(agent, 1300, "arrived")
+    skip(48h)
+    _ = probe(agent, 1400, "vanished")
+    expect path_is(log_in("admin")) == "black_hole/1300"
+
+    set_link(1380)
+    skip(72h)
+    expect path_is(log_in("admin")) == "nothing_arrived/null" and is_stale()
+
+    set_link(1500)
+    expect after_a_pass() == "black_hole/1300" and is_stale()
+    expect found(log_in("admin"), "status=black_hole") == [1]
   })
 }
