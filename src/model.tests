@@ -12,11 +12,11 @@ with scenarios
 with Keys, KeyChecks = FakeKeys.with_keys([("DATABASE_URL", "".bytes)])
 
 // Each differs from the first in one of the three things that make a path.
-table Route    | agent: Int | stack: Str | target: Str | stack_mtu: Int {
-  first        | 0          | "core"     | ""          | 1400
-  other_agent  | 1          | "core"     | ""          | 1400
-  other_stack  | 0          | "backup"   | ""          | 1399
-  other_target | 0          | "core"     | "fra"       | 1400
+table Route    | agent: Int | stack: Str | target: Str {
+  first        | 0          | "core"     | ""
+  other_agent  | 1          | "core"     | ""
+  other_stack  | 0          | "backup"   | ""
+  other_target | 0          | "core"     | "fra"
 }
 
 type Fate = arrived | bounced | vanished
@@ -29,13 +29,15 @@ type Hours = Int where 0 <= it <= 30
 type Sequel = nothing | open_retest | cancel_retest | answer_once | answer_all
 
 // A probe, and how long it is until the next step. If there's a `shortfall`, each of the step's
-// bounces reports that much less than its size.
+// bounces reports that much less than its size. A `new_mtu` is given to the probe's stack, after
+// the sequel.
 data Step {
   route: Route,
   size: NearMtu,
   fate: Fate,
   shortfall: Shortfall? = none,
   sequel: Sequel = :nothing,
+  new_mtu: NearMtu? = none,
   pause: Hours,
 }
 
@@ -57,6 +59,8 @@ data ModelRetest { id: Int, first: Int, before: Text, state: Text = "open", afte
 
 data ModelPath {
   id: Int,
+  stack_mtu: Int,
+  mtu_at_last_pass: Int? = none,
   probes: List<ModelProbe> = [],
   set_aside: List<ModelProbe> = [],
   is_stale: Bool = false,
@@ -66,6 +70,7 @@ data ModelPath {
   // These show that a history got that far.
   has_used_a_report: Bool = false,
   has_lost_its_smallest_report: Bool = false,
+  has_changed_while_stale: Bool = false,
 }
 
 fn ModelPath.is_overruled(self, earlier: ModelProbe) -> Bool {
@@ -79,15 +84,18 @@ fn ModelPath.is_overruled(self, earlier: ModelProbe) -> Bool {
   )
 }
 
-fn ModelPath.make_pass(edit self, now: Moment, stack_mtu: Int) {
+fn ModelPath.make_pass(edit self, now: Moment) {
   (last, reported) = (@probes[@probes.size - 1].time, @smallest_reported())
+  earlier_evidence = @evidence_json()
   for index in 0..@probes.size {
     each = @probes[index]
-    is_too_large = each.fate == :arrived and each.size > stack_mtu
+    is_too_large = each.fate == :arrived and each.size > @stack_mtu
     @probes[index].counts = last - each.time <= 24h or not (@is_overruled(each) or is_too_large)
   }
 
+  if @is_stale and @evidence_json() != earlier_evidence { @has_changed_while_stale = true }
   @is_stale = now - last > 24h
+  @mtu_at_last_pass = @stack_mtu
   if @smallest_reported() != reported { @has_lost_its_smallest_report = true }
 }
 
@@ -116,32 +124,32 @@ fn ModelPath.smallest_reported(self) -> Int? {
   @counted(:bounced).filter_map(each => each.reported).min()
 }
 
-fn ModelPath.usable_report(self, stack_mtu: Int) -> Int? {
+fn ModelPath.usable_report(self) -> Int? {
   reported = try @smallest_reported()
-  if @sizes(:arrived).is_empty() or reported >= stack_mtu { return none }
+  if @sizes(:arrived).is_empty() or reported >= @stack_mtu { return none }
   if @sizes(:bounced).any(size => size <= reported) { return none }
   if @sizes(:arrived).any(size => size > reported) { return none }
   if @sizes(:vanished).any(size => size <= reported) { return none }
   reported
 }
 
-fn ModelPath.inferred_mtu(self, stack_mtu: Int) -> Int? {
-  if @usable_report(stack_mtu) is some(reported) { return reported }
+fn ModelPath.inferred_mtu(self) -> Int? {
+  if @usable_report() is some(reported) { return reported }
   largest = try @sizes(:arrived).max()
   if @sizes(:vanished).any(lost => lost <= largest) { return none }
-  if @smallest_reported() is some(reported) and reported < stack_mtu { return largest }
+  if @smallest_reported() is some(reported) and reported < @stack_mtu { return largest }
   failed = @sizes(:bounced) + @sizes(:vanished)
-  if largest <= stack_mtu and failed.all(lost => lost > stack_mtu) { stack_mtu } else { largest }
+  if largest <= @stack_mtu and failed.all(lost => lost > @stack_mtu) { @stack_mtu } else { largest }
 }
 
-fn ModelPath.reading(self, stack_mtu: Int) -> Text {
-  mtu = @inferred_mtu(stack_mtu).map(size => "{size}") else "null"
+fn ModelPath.reading(self) -> Text {
+  mtu = @inferred_mtu().map(size => "{size}") else "null"
   "\{\"status\":\"{@status()}\",\"inferred_mtu\":{mtu}}"
 }
 
-fn ModelPath.wanted(self, stack_mtu: Int) -> Int? {
+fn ModelPath.wanted(self) -> Int? {
   retest = try @open
-  var size = stack_mtu, passed = List<Int>(), failed = List<Int>()
+  var size = @stack_mtu, passed = List<Int>(), failed = List<Int>()
   loop {
     tries = @probes[retest.first..].filter(each => each.size == size)
     if tries.size < 3 { return size }
@@ -157,13 +165,13 @@ fn ModelPath.wanted(self, stack_mtu: Int) -> Int? {
   }
 }
 
-fn ModelPath.log(edit self, new: ModelProbe, stack_mtu: Int) {
+fn ModelPath.log(edit self, new: ModelProbe) {
   @probes.push(new)
   @is_stale = false
-  if @wanted(stack_mtu) is none and @open.take() is some(retest) {
+  if @wanted() is none and @open.take() is some(retest) {
     @set_aside.extend(@probes[..retest.first])
     @probes = @probes[retest.first..].map(each => ModelProbe { ..each, counts: true })
-    @ended.push(ModelRetest { ..retest, state: "finished", after: @reading(stack_mtu) })
+    @ended.push(ModelRetest { ..retest, state: "finished", after: @reading() })
   }
 }
 
@@ -187,9 +195,9 @@ fn expect_the_same(engineer: TestClient, model: Map<Route, ModelPath>) {
   listed = engineer.get("/paths")
   expect listed.int_at("items.size") == model.size
   var suspects = List<Text>()
-  for route, path in model {
+  for _, path in model {
     item = "items.{path.id - 1}"
-    mtu = path.inferred_mtu(route.stack_mtu).map(size => "{size}") else "null"
+    mtu = path.inferred_mtu().map(size => "{size}") else "null"
     expect listed.json_at("{item}.evidence") == path.evidence_json()
     expect listed.text_at("{item}.status") == path.status()
     expect listed.json_at("{item}.inferred_mtu") == mtu
@@ -222,7 +230,7 @@ fn expect_the_same_retests(engineer: TestClient, model: Map<Route, ModelPath>) {
 fn expect_the_same_wanted(agent: TestClient, number: Int, model: Map<Route, ModelPath>) {
   expected = model.filter_map((route, path) => {
     if route.agent != number { return none }
-    ((try path.open).id, "{route.stack} {route.target} {try path.wanted(route.stack_mtu)}")
+    ((try path.open).id, "{route.stack} {route.target} {try path.wanted()}")
   })
 
   page = agent.get("/wanted-probes")
@@ -236,7 +244,7 @@ fn expect_the_same_wanted(agent: TestClient, number: Int, model: Map<Route, Mode
 // The spec's bounds on the MTU, over every probe that no finished retest has set aside. This
 // doesn't ask which of them count, so it holds whatever a pass drops. Only a later probe can lift a
 // bound.
-fn expect_no_harm(engineer: TestClient, path: ModelPath, stack_mtu: Int) {
+fn expect_no_harm(engineer: TestClient, path: ModelPath) {
   shown = engineer.get("/paths/{path.id}")
   (mtu, status) = (shown.json_at("inferred_mtu").to_int(), shown.text_at("status"))
   for index, sent in path.probes {
@@ -249,7 +257,8 @@ fn expect_no_harm(engineer: TestClient, path: ModelPath, stack_mtu: Int) {
       if mtu is some(size) { expect size < sent.size }
     }
 
-    if sent.fate == :arrived and not has_failed and sent.size <= stack_mtu {
+    fitted = sent.size <= (path.mtu_at_last_pass else sent.size)
+    if sent.fate == :arrived and not has_failed and fitted {
       expect status != "nothing_arrived"
       if mtu is some(size) { expect size >= sent.size }
     }
@@ -265,13 +274,12 @@ fn send(agent: TestClient, step: Step, edit path: ModelPath, size: Int, fate: Fa
     probe(agent, size, fate.name, route.stack, route.target)
   }
 
-  path.log(ModelProbe { id: reply.int_at("id"), size, fate, reported, time }, route.stack_mtu)
-  if path.usable_report(route.stack_mtu) is not none { path.has_used_a_report = true }
+  path.log(ModelProbe { id: reply.int_at("id"), size, fate, reported, time })
+  if path.usable_report() is not none { path.has_used_a_report = true }
   expect reply.int_at("path_id") == path.id and reply.text_at("path_status") == path.status()
 }
 
 fn play_sequel(engineer: TestClient, agent: TestClient, step: Step, edit path: ModelPath) {
-  stack_mtu = step.route.stack_mtu
   match step.sequel {
     :nothing => {}
     :open_retest => {
@@ -279,18 +287,27 @@ fn play_sequel(engineer: TestClient, agent: TestClient, step: Step, edit path: M
       expect reply.status() == if path.open is none { 201 } else { 409 }
       if path.open is none {
         id = reply.int_at("items.0.id")
-        path.open = ModelRetest { id, first: path.probes.size, before: path.reading(stack_mtu) }
+        path.open = ModelRetest { id, first: path.probes.size, before: path.reading() }
       }
     }
     :cancel_retest => if path.open.take() is some(retest) {
       expect engineer.delete("/retests/{retest.id}").status() == 204
       path.ended.push(ModelRetest { ..retest, state: "cancelled" })
     }
-    :answer_once => if path.wanted(stack_mtu) is some(size) {
-      send(agent, step, edit path, size, step.fate)
-    }
-    :answer_all => while path.wanted(stack_mtu) is some(size) {
+    :answer_once => if path.wanted() is some(size) { send(agent, step, edit path, size, step.fate) }
+    :answer_all => while path.wanted() is some(size) {
       send(agent, step, edit path, size, if size < step.size { :arrived } else { step.fate })
+    }
+  }
+}
+
+fn redefine(engineer: TestClient, stack: Str, mtu: Int, edit model: Map<Route, ModelPath>) {
+  expect engineer.put("/stacks/{stack}", "\{\"link_mtu\":{mtu},\"layers\":[]}").status() == 200
+  for route, edit path in model {
+    if route.stack != stack or path.stack_mtu == mtu { continue }
+    path.stack_mtu = mtu
+    if path.open.take() is some(retest) {
+      path.ended.push(ModelRetest { ..retest, state: "cancelled" })
     }
   }
 }
@@ -301,22 +318,28 @@ fn play(history: [Step]) -> Map<Route, ModelPath> {
   _ = define(engineer, "backup", 1399, [])
   agents = [add_agent(engineer, "edge1", "ams"), add_agent(engineer, "edge2", "ams")]
   var model = Map<Route, ModelPath>()
+  var stack_mtus = Map<Text, Int>.of_pairs([("core", 1400), ("backup", 1399)])
   for step in history {
     (route, time) = (step.route, Clock.now())
     new_id = model.size + 1
-    edit path = model.get_or_insert(route, ModelPath { id: new_id })
+    edit path =
+      model.get_or_insert(route, ModelPath { id: new_id, stack_mtu: stack_mtus[route.stack] })
     send(agents[route.agent], step, edit path, step.size, step.fate)
     play_sequel(engineer, agents[route.agent], step, edit path)
+    if step.new_mtu is some(mtu) {
+      stack_mtus[route.stack] = mtu
+      redefine(engineer, route.stack, mtu, edit model)
+    }
 
     if step.pause > 0 {
       skip(step.pause * 1h)
       engineer = log_in("admin")
       if passes_until(Clock.now()) > passes_until(time) {
-        for each_route, edit each in model { each.make_pass(Clock.now(), each_route.stack_mtu) }
+        for _, edit each in model { each.make_pass(Clock.now()) }
       }
     }
 
-    for each_route, each in model { expect_no_harm(engineer, each, each_route.stack_mtu) }
+    for _, each in model { expect_no_harm(engineer, each) }
     expect_the_same(engineer, model)
     expect_the_same_retests(engineer, model)
     for number, agent in agents { expect_the_same_wanted(agent, number, model) }
@@ -423,5 +446,27 @@ test "the server agrees with the model over weeks of reports" {
     expect model.any((_, path) => path.has_used_a_report)
     expect model.any((_, path) => path.set_aside.any(each => each.reported is not none))
     expect model.any((_, path) => path.has_lost_its_smallest_report)
+  })
+}
+
+// One path on the stack "core" is busy, so the others are often stale when that's redefined.
+test "the server agrees with the model over weeks of changes to the stacks" {
+  set_time_limit(5m)
+  var rng = random.new(1)
+  pauses: [Hours] = [0, 14, 26, 30]
+  sequels: [Sequel] = [:nothing, :nothing, :nothing, :open_retest, :answer_once]
+  history = List.filled_by(60, _ => Step {
+    route: if rng.below(2) == 0 { :first } else { Route.all[rng.below(4)] },
+    size: 1398 + rng.below(5),
+    fate: if rng.below(4) == 0 { Fate.all[rng.below(3)] } else { :arrived },
+    sequel: sequels[rng.below(5)],
+    new_mtu: if rng.below(2) == 0 { some(1398 + rng.below(5)) } else { none },
+    pause: pauses[rng.below(4)],
+  })
+
+  with_server(() => {
+    model = play(history)
+    expect model.any((_, path) => path.has_changed_while_stale)
+    expect model.any((_, path) => path.ended.any(retest => retest.state == "cancelled"))
   })
 }
