@@ -39,11 +39,14 @@
 17. While a report below the stack's MTU counts, a path's MTU is never above both its smallest report and its
     largest arrival.
 18. However long a path's history, its pass and its retest finish while agents keep probing.
+19. After a pass, a stale path has been judged by its stack's current MTU.
 
 ## Other rules
 - A path is one agent, one stack and one `target`, which an agent may leave out. Its site is its agent's.
 - A probe is stale after 24 hours, and is then dropped only as README.md's table says. The MTU may therefore
   be below the largest probe that ever arrived. The service sends no probes itself.
+- The nightly pass takes stale paths after the others. The upgrade that first gives them one does so at once, and an
+  older copy that's still running shows no path as stale from then on.
 - No MTU is shown while a vanished probe is no larger than one that arrived. The path shows both sizes until a
   nightly pass drops one of them or a retest finishes, so one lost packet can withhold a busy path's number for
   two days.

@@ -227,6 +227,27 @@ pub Migrations is db.Schema {
     ),
     db.step("read_probes_by_kind", read_probes_by_kind).ignorable(),
     db.step("check_evidence_by_kind", evidence_follows_kinds).ignorable(),
+
+    // An older build gives a stale path no further pass, and is refused if it tries that. It shows
+    // no path as stale.
+    db.step(
+      "add_path_last_pass_at",
+      """
+        alter table path add column last_pass_at timestamptz,
+          add constraint has_a_next_pass check (review_at is not null
+            or coalesce(smallest_arrived, smallest_bounced, smallest_vanished) is null) not valid;
+        comment on column path.review_at is 'The next nightly pass, or null until the first probe'
+        """,
+    ),
+    db.step(
+      "give_stale_paths_a_next_pass",
+      """
+        update path set last_pass_at = now(), review_at = now()
+        where review_at is null and id in (select id from path where review_at is null limit 1000)
+        """,
+    ).repeat_until_done(),
+    db.step("validate_has_a_next_pass", "alter table path validate constraint has_a_next_pass")
+      .ignorable(),
   ]
 }
 
@@ -531,10 +552,10 @@ const evidence_follows_reports: Sql = """
   """
 
 // A path starts with no evidence. An update that sets probes aside has to come with the retest that
-// it finishes, and to count all of that retest's probes. One that clears or puts off the path's
-// review is a nightly pass. Of the probes that aren't set aside, it has to count exactly the 24
-// hours up to the last, and the earlier ones that aging.stet keeps. Any other update adds the last
-// probe to what was there, which changes nothing if it's been counted already.
+// it finishes, and to count all of that retest's probes. One that puts off the path's review is a
+// nightly pass. Of the probes that aren't set aside, it has to count exactly the 24 hours up to the
+// last, and the earlier ones that aging.stet keeps. Any other update adds the last probe to what
+// was there, unless it changes only the times of the path's passes.
 const evidence_follows_kinds: Sql = """
   create or replace function evidence_follows_probes() returns trigger language plpgsql as $$
   declare
@@ -551,7 +572,7 @@ const evidence_follows_kinds: Sql = """
 
     if tg_op = 'INSERT' then
       expected = array[null, null, null, null, null, null];
-    elsif is_finishing or old.review_at < coalesce(new.review_at, 'infinity') then
+    elsif is_finishing or old.review_at < new.review_at then
       select array[
         min(size) filter (where outcome = 'arrived'),
         max(size) filter (where outcome = 'arrived'),
@@ -578,6 +599,10 @@ const evidence_follows_kinds: Sql = """
         when 'bounced' then arrived_since >= size
         else arrived_since >= size or bouncing_since <= size end is not true
       having is_finishing or new.last_probe_at = old.last_probe_at;
+    elsif new.last_probe_at = old.last_probe_at
+      and to_jsonb(new) - 'review_at' - 'last_pass_at'
+        = to_jsonb(old) - 'review_at' - 'last_pass_at' then
+      return null;
     else
       select array[
         least(old.smallest_arrived, case outcome when 'arrived' then size end),

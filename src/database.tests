@@ -91,8 +91,7 @@ test "the database refuses evidence that a path's probes don't give" {
 
 test "the database refuses a pass that counts too many probes or too few" {
   with_a_black_hole(() => {
-    is_stale = each(true, false)
-    review_at = if is_stale { none } else { some(Clock.now() + 48h) }
+    review_at = Clock.now() + 48h
 
     // The stale loss can't be dropped until a later probe overrules it.
     expect not commits([
@@ -112,10 +111,17 @@ test "the database refuses a pass that counts too many probes or too few" {
     // Nor can a pass start the 24 hours later, as if it went back from now.
     expect not commits([
       """
-        update path set last_probe_at = last_probe_at + interval '1 hour', review_at = null
+        update path set last_probe_at = last_probe_at + interval '1 hour',
+          review_at = {review_at + 24h}
         where id = 2
         """,
     ])
+  })
+}
+
+test "the database refuses to leave a path with no next pass" {
+  with_a_black_hole(() => {
+    expect not commits(["update path set review_at = null where id = {each(1, 2)}"])
   })
 }
 
@@ -182,14 +188,15 @@ test "the database refuses a smallest report that a path's probes don't give" {
     expect not can_report(1500, "bounced", 1251)
 
     // Nor can a pass lose it or change it.
+    next_pass = Clock.now() + 48h
     for wrong in [none, some(1249), some(1251)] {
       expect not commits(["update path set smallest_reported = {wrong} where id = 1"])
       expect not commits([
-        "update path set smallest_reported = {wrong}, review_at = null where id = 1",
+        "update path set smallest_reported = {wrong}, review_at = {next_pass} where id = 1",
       ])
     }
 
-    expect commits(["update path set review_at = null where id = 1"])
+    expect commits(["update path set review_at = {next_pass} where id = 1"])
 
     // A report can't hide behind a later probe that has none.
     now = Clock.now()
@@ -235,9 +242,9 @@ test "the database lets only a finished retest set probes aside, and for good" {
     last_set_aside = each(0, 5)
     expect not commits([
       """
-        update path set last_set_aside = {last_set_aside}, review_at = null, status = 'black_hole',
-          largest_arrived = 1200, smallest_bounced = 1500, smallest_vanished = 1250,
-          largest_missing = 1300
+        update path set last_set_aside = {last_set_aside}, review_at = review_at + interval '1 day',
+          status = 'black_hole', largest_arrived = 1200, smallest_bounced = 1500,
+          smallest_vanished = 1250, largest_missing = 1300
         where id = 1
         """,
     ])

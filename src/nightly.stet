@@ -12,7 +12,7 @@ import ./aging
 import ./inference { Evidence, Probe, Status }
 import ./units { PacketSize }
 
-const stale_after = 24h
+pub const stale_after = 24h
 const time_of_day = 3h  // UTC
 
 pub fn next_pass(now: Moment) -> Moment {
@@ -36,6 +36,7 @@ data Review is Row {
   evidence: Evidence,
   status: Status,
   last_probe_at: Moment,
+  last_pass_at: Moment?,
   review_at: Moment?,
   last_set_aside: Int,
 }
@@ -61,8 +62,14 @@ fn review(_owner: Text, edit tx: Tx, id: Str) {
   stale_count = probes.count(aged => not aged.is_fresh)
   evidence = Evidence.of(aging.counted(probes.map(aged => aged.probe), stale_count, stack_mtu))
 
-  // A stale path isn't reviewed again until it gets another probe.
+  // A stale path is judged again too, since its stack may change. Those pile up, so they go last.
   now = Clock.now()
-  review_at = if now - path.last_probe_at > stale_after { none } else { some(next_pass(now)) }
-  tx.save(paths, path, Review { ..path, evidence, status: evidence.status(), review_at })
+  delay = if now - path.last_probe_at > stale_after { 1ms } else { 0ms }
+  tx.save(paths, path, Review {
+    ..path,
+    evidence,
+    status: evidence.status(),
+    last_pass_at: now,
+    review_at: next_pass(now) + delay,
+  })
 }

@@ -7,6 +7,7 @@ import server/db_query { column }
 import server/http
 import ./access { Engineer }
 import ./inference { Evidence, Status }
+import ./nightly
 import ./units { PacketSize }
 
 pub data PathRow is Row {
@@ -34,7 +35,8 @@ pub fn all_paths(engineer: Engineer) -> sql.Rows<PathRow> {
       path.id, agent.site, agent.host, path.target, path.stack, stack.effective_mtu as stack_mtu,
       path.status, path.smallest_arrived, path.largest_arrived, path.smallest_bounced,
       path.smallest_vanished, path.largest_missing, path.smallest_reported, path.last_probe_at,
-      path.review_at is null as is_stale, retest.reason as retest
+      coalesce(path.last_pass_at - path.last_probe_at > {nightly.stale_after}, false) as is_stale,
+      retest.reason as retest
     from {access.paths(engineer)}
     join {access.agents(engineer)} on agent.id = path.agent_id
     join {access.stacks(engineer)} on stack.name = path.stack
