@@ -1,9 +1,10 @@
+import json
 import keys { FakeKeys }
-import server/scenarios { anonymous, as_user, kill, move_clock, start, wait }
+import server/scenarios { TestClient, anonymous, as_user, kill, move_clock, start, wait }
 import server/two_worlds
 import ./scenes {
-  add_agent, add_engineer, current_session, declare, password_of, probe, with_core_stack, log_in,
-  try_log_in, with_server,
+  add_agent, add_engineer, column_of, current_session, declare, password_of, probe, with_core_stack,
+  log_in, try_log_in, with_server,
 }
 
 with scenarios
@@ -86,5 +87,83 @@ test "a session ends after 12 idle hours, or after 30 days however busy it is" {
     // That has taken 58 minutes less than 30 days.
     move_clock(1h)
     expect busy.get("/sessions").status() == 401
+  })
+}
+
+fn client_at(address: Str, user_agent: Str) -> TestClient {
+  anonymous().with_header("x-forwarded-for", address).with_header("user-agent", user_agent)
+}
+
+fn log_in_from(client: TestClient, name: Str = "admin") -> TestClient {
+  body = json.object().put("name", name).put("password", password_of(name)).finish()
+  as_user(name).with_login(client.post("/login", body))
+}
+
+// Returns the address and the user agent that the engineer's own session shows, as JSON.
+fn origin_of(engineer: TestClient) -> Text {
+  listed = engineer.get("/sessions")
+  for i in 0..listed.int_at("items.size") {
+    if listed.json_at("items.{i}.is_current") == "true" {
+      return "{listed.json_at("items.{i}.address")} {listed.json_at("items.{i}.user_agent")}"
+    }
+  }
+
+  panic("a signed-in client always has a current session")
+}
+
+test "a session shows where it began, whatever it says and wherever it's used" {
+  with_server(() => {
+    mine = log_in_from(anonymous().with_header("user-agent", "curl/8.5.0"))
+    thief = log_in_from(client_at("192.0.2.9", "python-requests/2.31"))
+    expect origin_of(mine) == `"127.0.0.1" "curl/8.5.0"`
+
+    kill()
+    start([])
+    wait(2m)
+    expect origin_of(thief.with_header("user-agent", "curl/8.5.0"))
+      == `"127.0.0.1" "python-requests/2.31"`
+    expect column_of(mine.get("/sessions"), "device") == ["", ""]
+  })
+}
+
+test "a session shows the first 255 characters of its user agent, or null if it had none" {
+  with_server(() => {
+    expect origin_of(log_in("admin")) == `"127.0.0.1" null`
+    expect origin_of(log_in_from(anonymous().with_header("user-agent", ""))) == `"127.0.0.1" null`
+    for letter in ["a", "é"] {
+      engineer = log_in_from(anonymous().with_header("user-agent", letter.repeat(300)))
+      expect origin_of(engineer) == "\"127.0.0.1\" \"{letter.repeat(255)}\""
+    }
+  })
+}
+
+fn trust_a_proxy() {
+  kill()
+  start(["STET_BEHIND_PROXY=https"])
+}
+
+test "behind a proxy, a session shows the address that the proxy gave" {
+  with_server(() => {
+    trust_a_proxy()
+    expect origin_of(log_in_from(client_at("10.0.0.1, 192.0.2.9", "a"))) == `"192.0.2.9" "a"`
+    expect origin_of(log_in_from(client_at("[2001:db8::1]:4711", "a"))) == `"2001:db8::1" "a"`
+    expect origin_of(log_in_from(client_at("unknown", "a"))) == `null "a"`
+    expect origin_of(log_in("admin")) == `"127.0.0.1" null`
+  })
+}
+
+fn change_password_from(engineer: TestClient, address: Str, user_agent: Str) -> TestClient {
+  password = password_of(engineer.name)
+  body = json.object().put("old_password", password).put("new_password", password).finish()
+  client = engineer.with_header("x-forwarded-for", address).with_header("user-agent", user_agent)
+  as_user(engineer.name).with_login(client.put("/password", body))
+}
+
+test "the session that a new password begins shows where that request came from" {
+  with_server(() => {
+    trust_a_proxy()
+    renewed = change_password_from(log_in_from(client_at("192.0.2.1", "old")), "192.0.2.2", "new")
+    expect origin_of(renewed) == `"192.0.2.2" "new"`
+    expect renewed.get("/sessions").int_at("items.size") == 1
   })
 }

@@ -288,6 +288,32 @@ def an_ended_session_is_dead_on_both_copies(admin):
         call(401, "DELETE", "/stacks/core", thief, copy=copy)
 
 
+def log_in_from(address, headers, copy):
+    connection = http.client.HTTPConnection("127.0.0.1", PORTS[copy], timeout=60, source_address=(address, 0))
+    body = json.dumps({"name": "admin", "password": PASSWORD})
+    connection.request("POST", "/login", body, {"content-type": "application/json", **headers})
+    reply = connection.getresponse()
+    text = reply.read()
+    connection.close()
+    assert reply.status == 200, (reply.status, text)
+    return json.loads(text)["token"]
+
+
+def origin_of(token, copy):
+    (session,) = [each for each in call(200, "GET", "/sessions", token, copy=copy)["items"] if each["is_current"]]
+    return session["address"], session["user_agent"], session["device"]
+
+
+def a_thiefs_session_shows_its_own_address():
+    mine = log_in_from("127.0.0.1", {"user-agent": "curl/8.5.0"}, 0)
+    thief = log_in_from("127.0.0.2", {"user-agent": "python-requests/2.31", "x-forwarded-for": "192.0.2.9"}, 0)
+    longest = log_in_from("127.0.0.1", {"user-agent": b"\xff" * 30_000}, 0)
+    for copy in (0, 1):
+        assert origin_of(mine, copy) == ("127.0.0.1", "curl/8.5.0", "")
+        assert origin_of(thief, copy) == ("127.0.0.2", "python-requests/2.31", "")
+        assert origin_of(longest, copy) == ("127.0.0.1", "\xff" * 255, "")
+
+
 settings = {**os.environ, "ADMIN_NAME": "admin", "ADMIN_PASSWORD": PASSWORD}
 servers = [subprocess.Popen([os.environ["PROGRAM"]], env={**settings, "PORT": str(port)}) for port in PORTS]
 try:
@@ -304,6 +330,7 @@ try:
     a_retest_searches_the_largest_stack(token)
     slow_searches_hold_up_nothing_else(token)
     an_ended_session_is_dead_on_both_copies(token)
+    a_thiefs_session_shows_its_own_address()
 finally:
     for server in servers:
         server.terminate()
