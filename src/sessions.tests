@@ -1,5 +1,6 @@
 import json
 import keys { FakeKeys }
+import tasks
 import server/scenarios { TestClient, anonymous, as_user, kill, move_clock, start, wait }
 import server/two_worlds
 import ./scenes {
@@ -165,5 +166,45 @@ test "the session that a new password begins shows where that request came from"
     renewed = change_password_from(log_in_from(client_at("192.0.2.1", "old")), "192.0.2.2", "new")
     expect origin_of(renewed) == `"192.0.2.2" "new"`
     expect renewed.get("/sessions").int_at("items.size") == 1
+  })
+}
+
+type Choice = Int where 1 <= it <= 2
+data Login { is_admin: Bool, address: Choice, user_agent: Choice }
+type Logins = List<Login> where 2 <= it.size <= 5
+
+test "however logins overlap, each session shows its own origin" (logins: Logins) {
+  set_time_limit(5m)
+  with_server(() => {
+    _ = add_engineer(log_in("admin"), "ann")
+    trust_a_proxy()
+    engineers = simulate(only: [], () => tasks.map_index(logins.size, i => {
+      client = client_at("192.0.2.{logins[i].address}", "{logins[i].user_agent}")
+      log_in_from(client, if logins[i].is_admin { "admin" } else { "ann" })
+    }))
+
+    for i, login in logins {
+      expect origin_of(engineers[i]) == "\"192.0.2.{login.address}\" \"{login.user_agent}\""
+    }
+  })
+}
+
+test "whatever fails, a login that succeeds shows its own origin, and the next one works" {
+  set_time_limit(5m)
+  with_server(() => {
+    trust_a_proxy()
+    login = `{"name":"admin","password":"admin has a long password"}`
+    replies = simulate(() => {
+      tasks.map_index(2, i => client_at("192.0.2.{i}", "a").post("/login", login))
+    })
+
+    wait(1m)
+    for i, reply in replies {
+      if reply.end is :status(200) {
+        expect origin_of(as_user("admin").with_login(reply)) == "\"192.0.2.{i}\" \"a\""
+      }
+    }
+
+    expect origin_of(log_in_from(client_at("192.0.2.9", "b"))) == `"192.0.2.9" "b"`
   })
 }

@@ -314,6 +314,14 @@ def a_thiefs_session_shows_its_own_address():
         assert origin_of(longest, copy) == ("127.0.0.1", "\xff" * 255, "")
 
 
+def racing_logins_each_show_their_own_origin():
+    origins = [(f"127.0.0.{1 + number % 4}", f"agent {number // 2}", "") for number in range(20)]
+    for _ in range(3):
+        with ThreadPoolExecutor(20) as pool:
+            tokens = list(pool.map(lambda n: log_in_from(origins[n][0], {"user-agent": origins[n][1]}, n % 2), range(20)))
+        assert [origin_of(token, 0) for token in tokens] == origins
+
+
 settings = {**os.environ, "ADMIN_NAME": "admin", "ADMIN_PASSWORD": PASSWORD}
 servers = [subprocess.Popen([os.environ["PROGRAM"]], env={**settings, "PORT": str(port)}) for port in PORTS]
 try:
@@ -331,6 +339,7 @@ try:
     slow_searches_hold_up_nothing_else(token)
     an_ended_session_is_dead_on_both_copies(token)
     a_thiefs_session_shows_its_own_address()
+    racing_logins_each_show_their_own_origin()
 finally:
     for server in servers:
         server.terminate()
