@@ -40,6 +40,8 @@
     largest arrival.
 18. However long a path's history, its pass and its retest finish while agents keep probing.
 19. After a pass, a stale path has been judged by its stack's current MTU.
+20. A session shows the address and the user agent of the request that began it, and only to its own engineer.
+    No header changes that address, unless the server trusts a proxy.
 
 ## Other rules
 - A path is one agent, one stack and one `target`, which an agent may leave out. Its site is its agent's.
@@ -83,6 +85,10 @@
 - A stack has up to 100 layers, and may have none. A request's body has up to 64 KiB.
 - A session ends after 12 idle hours, or 30 days in all. A new password ends all earlier ones. An
   engineer has up to 20, and one more ends the one that was used least recently.
+- An empty `User-Agent` shows as null, and one that isn't UTF-8 is read as Latin-1.
+- An engineer's logins and changes of password take turns, if their addresses or user agents differ. That adds
+  milliseconds, or up to 10 s after one that was cut off. One that takes over 10 s to save its session gets 500.
+- An address and a user agent are stored until their engineer is removed, or signs in over 30 days later.
 - An invitation lasts a week and works once. Whoever holds its code can use it, including the admin who made it.
 - An engineer who forgets their password is removed and invited again. If an admin does, start the
   server with a new `ADMIN_NAME`.

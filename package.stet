@@ -13,6 +13,7 @@ limits src/main.stet
   only src/paths, src/suspects may use src/path_search.stet
   only src/tunnel_types may use src/stacks.recompute_those_using
   only src/probes may use src/wanted_probes.advance
+  only src/origins may use src/access.login_turns, src/access.own_login_turns, db.skip_caller_check
   nobody may use db.unchecked
 
   // A role is only given as the server starts, and no route can get past its caller's rank.

@@ -157,6 +157,22 @@ pub fn paths_for_review() -> sql.Writable<Paths, sql.Everyone> { Paths.rows() }
 
 pub fn stacks_for_review() -> sql.Rows<Stacks> { Stacks.rows().read_only() }
 
+// ## What a login reaches
+// It has no session yet, so package.stet lets only origins.stet use these.
+
+pub type LoginTurns {}
+
+LoginTurns is tables.Shared {
+  name = "login_turn"
+  fixed = ["member_id", "address", "user_agent", "starts_at"]
+}
+
+pub fn login_turns() -> sql.Writable<LoginTurns, sql.Everyone> { LoginTurns.rows() }
+
+pub fn own_login_turns(engineer: Engineer) -> sql.Rows<LoginTurns> {
+  LoginTurns.rows().where("member_id = {engineer.id}").read_only()
+}
+
 // ## What adding an admin reaches
 // That has no caller either, so package.stet lets only admins.stet use it.
 

@@ -248,6 +248,19 @@ pub Migrations is db.Schema {
     ).repeat_until_done(),
     db.step("validate_has_a_next_pass", "alter table path validate constraint has_a_next_pass")
       .ignorable(),
+    db.step(
+      "create_login_turn",
+      """
+        create table login_turn (
+          id uuid primary key,
+          member_id text not null references st_member on delete cascade,
+          address text,
+          user_agent text,
+          starts_at timestamptz not null,
+          ends_at timestamptz not null);
+        create index login_turn_by_member on login_turn (member_id, ends_at)
+        """,
+    ).ignorable(),
   ]
 }
 

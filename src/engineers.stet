@@ -10,6 +10,7 @@ import server/members_sql
 import server/password_reset
 import server/verbs { Verbs }
 import ./access { Admin, Engineer, accounts }
+import ./origins
 
 pub fn add_routes(edit router: http.Router<Text>) {
   router.read("GET /engineers", list_engineers)
@@ -69,12 +70,18 @@ data PasswordChange is Json { old_password: Password, new_password: Password }
 
 // This ends all of their sessions, and the reply has a new one's token.
 fn change_password(engineer: Engineer, request: Request, form: PasswordChange) -> Response {
-  members.new_password(
+  origins.with_turn(
     request,
-    engineer,
-    form.old_password,
-    form.new_password,
-    accounts,
-    (_, member) => http.json(200, json.encode(account_of(member))),
+    turn => members.new_password(
+      request,
+      engineer,
+      form.old_password,
+      form.new_password,
+      accounts,
+      (tx, member) => {
+        turn.start(edit tx, member)
+        http.json(200, json.encode(account_of(member)))
+      },
+    ),
   )
 }

@@ -20,6 +20,7 @@ import ./agents
 import ./database
 import ./engineers
 import ./nightly
+import ./origins
 import ./paths
 import ./probes
 import ./retests
@@ -36,6 +37,9 @@ claim before password_reset.invite_by_hand inside http.run_route {
 }
 
 claim before api_keys_sql.add inside http.run_route { members.confirm_password returned _ }
+
+// This stops a new route from beginning a session without origins.with_turn.
+claim before session.begin_with inside http.run_route { origins.origin_of returned _ }
 
 fn add_routes(edit router: http.Router<Text>) {
   // A stranger can only sign in, take up an invitation or see that the server is up.

@@ -1,7 +1,10 @@
 import json
 import keys { FakeKeys }
+import sql
 import tasks
+import server/db { Db }
 import server/scenarios { TestClient, anonymous, as_user, kill, move_clock, start, wait }
+import server/test_db
 import server/two_worlds
 import ./scenes {
   add_agent, add_engineer, column_of, current_session, declare, password_of, probe, with_core_stack,
@@ -149,7 +152,7 @@ test "behind a proxy, a session shows the address that the proxy gave" {
     expect origin_of(log_in_from(client_at("10.0.0.1, 192.0.2.9", "a"))) == `"192.0.2.9" "a"`
     expect origin_of(log_in_from(client_at("[2001:db8::1]:4711", "a"))) == `"2001:db8::1" "a"`
     expect origin_of(log_in_from(client_at("unknown", "a"))) == `null "a"`
-    expect origin_of(log_in("admin")) == `"127.0.0.1" null`
+    expect origin_of(log_in("admin")) == "null null"
   })
 }
 
@@ -206,5 +209,60 @@ test "whatever fails, a login that succeeds shows its own origin, and the next o
     }
 
     expect origin_of(log_in_from(client_at("192.0.2.9", "b"))) == `"192.0.2.9" "b"`
+  })
+}
+
+fn execute(statement: sql.Statement) {
+  with db.Pool = db.new_pool(), Db = test_db.of_scene() { _ = db.execute(statement) }
+}
+
+test "a session that an older build began still works, and shows no origin" {
+  with_server(() => {
+    earlier = log_in("admin")
+    execute("delete from login_turn")
+    later = log_in_from(client_at("192.0.2.9", "new"))
+    expect origin_of(earlier) == "null null" and origin_of(later) == `"127.0.0.1" "new"`
+  })
+}
+
+test "a login or a new password waits for the turn of one that died, and no longer" {
+  with_server(() => {
+    earlier = log_in_from(client_at("192.0.2.9", "died"))
+    execute("update login_turn set ends_at = starts_at + interval '10 s'")
+    began = Clock.now()
+    later = if each(true, false) {
+      log_in_from(client_at("192.0.2.9", "next"))
+    } else {
+      change_password_from(earlier, "192.0.2.9", "next")
+    }
+
+    expect 9s < Clock.now() - began < 12s and origin_of(later) == `"127.0.0.1" "next"`
+  })
+}
+
+test "a login whose session is saved after its turn gets no token" {
+  with_server(() => {
+    execute("""
+      create rule too_late as on insert to st_session
+      do also update login_turn set ends_at = starts_at
+      """)
+    reply = try_log_in("admin", password_of("admin"))
+    expect reply.status() == 500 and not reply.contains("token")
+  })
+}
+
+test "an origin is kept for as long as its session can last, or until its engineer is removed" {
+  with_server(() => {
+    _ = add_engineer(log_in("admin"), "ann")
+    move_clock(30 * 24h - 1m)
+    admin = log_in("admin")
+    expect test_db.rows("select id from login_turn").size == 3
+    expect admin.delete("/engineers/{admin.get("/engineers").text_at("items.1.id")}").status()
+      == 204
+    expect test_db.rows("select id from login_turn").size == 2
+
+    move_clock(2m)
+    _ = log_in("admin")
+    expect test_db.rows("select id from login_turn").size == 2
   })
 }
