@@ -1,3 +1,4 @@
+import csv
 import json
 import keys { FakeKeys }
 import server/scenarios { kill, start, wait }
@@ -144,6 +145,22 @@ test "a small probe after a day's silence doesn't clear a black hole or move its
     skip_to("2027-03-04T03:00:00Z")
     path = log_in("admin").get("/paths/1")
     expect (path.text_at("status"), path.int_at("inferred_mtu")) == ("black_hole", 1200)
+  })
+}
+
+test "a black hole whose only arrival is overruled stays on the sheet" with scenarios {
+  with_server(() => {
+    admin = with_core_stack()
+    agent = add_agent(admin, "edge1", "ams")
+    _ = probe(agent, 1200, "arrived")
+    _ = probe(agent, 1400, "vanished")
+    expect path_is(admin) == "black_hole/1200"
+
+    skip(72h)
+    expect probe(agent, 1200, "vanished").text_at("path_status") == "black_hole"
+    expect after_a_pass() == "nothing_arrived/null"
+    sheet = csv.rows(log_in("admin").get("/suspects.csv").body, ',')
+    expect sheet[1..].map(cells => "{cells[0]} {cells[5]}") == ["1 nothing_arrived"]
   })
 }
 

@@ -217,6 +217,43 @@ test "a repeat is marked as one, and an empty key or one that's used on another 
   })
 }
 
+test "an idempotency key is free on another path, with another of the agent's keys or after a day" {
+  with_server(() => {
+    admin = with_core_stack()
+    senders = with_two_keys(admin)
+    expect probe(senders[0], 1300, "vanished", target: "a").status() == 201
+    expect probe(senders[1], 1300, "vanished", target: "b").status() == 201
+    for id in [1, 2] {
+      expect admin.get("/paths/{id}/probes").int_at("items.size") == 1
+    }
+
+    // The day counts from the first probe, and not from its repeat.
+    skip(24h - 1m)
+    expect probe(senders[0], 1300, "vanished", target: "a").int_at("id") == 1
+    for target in ["b", "c"] {
+      expect probe(senders[0], 1300, "vanished", target: target).status() == 409
+    }
+
+    skip(1m)
+    expect probe(senders[0], 1300, "vanished", target: "c").status() == 201
+  })
+}
+
+test "a repeat is the same probe however its JSON is spelled" {
+  with_server(() => {
+    admin = with_core_stack()
+    senders = with_two_keys(admin)
+    id = probe(senders[0], 1300, "vanished", target: "a").int_at("id")
+    respelled = `{ "outcome" : "vanished",  "size": 1300, "target": "\u0061", "stack": "core" }`
+    for sender in senders {
+      again = sender.post("/probes", respelled)
+      expect again.status() == 201 and again.int_at("id") == id
+    }
+
+    expect admin.get("/paths/1/probes").int_at("items.size") == 1
+  })
+}
+
 test "under one idempotency key, a different report or a missing one makes another probe" {
   with_server(() => {
     admin = with_core_stack()

@@ -5,8 +5,8 @@ import tasks
 import server/scenarios { TestClient, wait }
 import server/test_db
 import ./scenes {
-  add_agent, add_engineer, after_a_pass, column_of, log_in, open_retests, pair, path_is, probe,
-  report, skip, with_core_stack, with_server,
+  add_agent, add_engineer, after_a_pass, column_of, log_in, make_key, open_retests, pair, path_is,
+  probe, register, report, skip, start_with_admin, with_core_stack, with_key, with_server,
 }
 
 with scenarios
@@ -206,6 +206,32 @@ test "a retest that finishes keeps its own reports, and sets the earlier ones as
     expect admin.get("/paths/1").int_at("evidence.smallest_reported") == 1420
     skip(24h)
     expect log_in("admin").get("/paths/1").int_at("evidence.smallest_reported") == 1420
+  })
+}
+
+test "a thief's probes outlast their admin and their key, until the path is retested" {
+  with_server(() => {
+    thief = with_core_stack()
+    thief_id = thief.get("/engineers").text_at("items.0.id")
+    agent_id = register(thief, "edge1", "ams").int_at("id")
+    (real_key, stolen_key) = (make_key(thief, agent_id), make_key(thief, agent_id))
+    log(with_key("edge1", real_key), 1, 1200, "arrived")
+    log(with_key("edge1", real_key), 1, 1400, "vanished")
+    _ = open_retests(thief, [1])
+    log(with_key("impostor", stolen_key), 3, 1400, "arrived")
+
+    start_with_admin("owner")
+    owner = log_in("owner")
+    expect owner.delete("/engineers/{thief_id}").status() == 204
+    for key in [real_key, stolen_key] {
+      expect owner.delete("/agents/{agent_id}/keys/{key.text_at("id")}").status() == 204
+    }
+
+    agent = with_key("edge1", make_key(owner, agent_id))
+    _ = open_retests(owner, [1])
+    expect answer_all(agent, "vanished").size == 36
+    expect results(owner)
+      == ["finished healthy/1400 black_hole/1360", "finished black_hole/1200 healthy/1400"]
   })
 }
 

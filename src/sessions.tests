@@ -94,6 +94,15 @@ test "a session ends after 12 idle hours, or after 30 days however busy it is" {
   })
 }
 
+test "a 21st session ends the first, if none has been used" {
+  with_server(() => {
+    first = add_engineer(log_in("admin"), "ann")
+    others = List.filled_by(20, _ => log_in("ann"))
+    expect first.get("/sessions").status() == 401
+    for ann in others { expect ann.get("/sessions").int_at("items.size") == 20 }
+  })
+}
+
 fn client_at(address: Str, user_agent: Str) -> TestClient {
   anonymous().with_header("x-forwarded-for", address).with_header("user-agent", user_agent)
 }
@@ -153,6 +162,16 @@ test "behind a proxy, a session shows the address that the proxy gave" {
     expect origin_of(log_in_from(client_at("[2001:db8::1]:4711", "a"))) == `"2001:db8::1" "a"`
     expect origin_of(log_in_from(client_at("unknown", "a"))) == `null "a"`
     expect origin_of(log_in("admin")) == "null null"
+  })
+}
+
+test "behind two proxies, a session shows the address that the outer one gave" {
+  with_server(() => {
+    kill()
+    start(["STET_BEHIND_PROXY=https,2"])
+    through_both = log_in_from(client_at("10.0.0.1, 192.0.2.9, 10.0.0.2", "a"))
+    expect origin_of(through_both) == `"192.0.2.9" "a"`
+    expect origin_of(log_in_from(client_at("192.0.2.9", "a"))) == `null "a"`
   })
 }
 

@@ -2,7 +2,7 @@ import keys { FakeKeys }
 import server/db { Db }
 import server/scenarios
 import server/test_db
-import ./scenes { define, with_core_stack, with_server }
+import ./scenes { declare, define, with_core_stack, with_server }
 
 with scenarios
 with Keys, KeyChecks = FakeKeys.with_keys([("DATABASE_URL", "".bytes)])
@@ -20,6 +20,15 @@ test "a stack keeps its layers in order, and counts each of them" {
     expect admin.get("/stacks").json_at("items.1") == added.body
     expect define(admin, "deep", 1500, []).status() == 409
     expect define(admin, "bare", 1500, []).int_at("effective_mtu") == 1500
+  })
+}
+
+test "names that differ only in case are different tunnel types, and different stacks" {
+  with_server(() => {
+    admin = with_core_stack()
+    expect declare(admin, "GRE", 28).status() == 201
+    expect define(admin, "Core", 1500, ["gre", "GRE"]).int_at("effective_mtu") == 1448
+    expect admin.get("/stacks/core").int_at("effective_mtu") == 1400
   })
 }
 

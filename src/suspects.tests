@@ -1,7 +1,7 @@
 import keys { FakeKeys }
 import server/scenarios { TestClient, anonymous }
 import ./scenes {
-  add_agent, define, log_in, open_retests, probe, skip_to, with_core_stack, with_four_paths,
+  add_agent, define, found, log_in, open_retests, probe, skip_to, with_core_stack, with_four_paths,
   with_server,
 }
 
@@ -66,6 +66,21 @@ test "the sheet takes the list's filters, and never has a healthy path" {
     expect exported_ids(admin, "site=fra&status=black_hole") == ["4"]
     expect exported_ids(admin, "stack=core&sort=id") == ["3", "4"]
     expect exported_ids(admin, "status=healthy").is_empty()
+  })
+}
+
+test "a site or a stack matches only in its own case, in the list and on the sheet" {
+  with_server(() => {
+    admin = with_core_stack()
+    agent = add_agent(admin, "edge1", "ams")
+    for target in ["a", "b"] { _ = probe(agent, 1300, "vanished", target: target) }
+    expect found(admin, "site=ams") == [1, 2] and exported_ids(admin, "site=ams") == ["1", "2"]
+
+    header = csv.rows(admin.get("/suspects.csv").body, ',')[0]
+    for query in ["site=AMS", "stack=Core"] {
+      expect found(admin, query).is_empty()
+      expect csv.rows(admin.get("/suspects.csv?{query}").body, ',') == [header]
+    }
   })
 }
 
