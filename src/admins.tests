@@ -7,8 +7,8 @@ import server/test_db
 import ./database
 import ./main
 import ./scenes {
-  add_engineer, invite, log_in, make_key, password_of, probe, register, start_with_admin, try_join,
-  try_log_in, with_core_stack, with_key, with_server,
+  add_engineer, invite, items_of, log_in, make_key, password_of, probe, register, start_with_admin,
+  try_join, try_log_in, with_core_stack, with_key, with_server,
 }
 
 with scenarios
@@ -129,12 +129,10 @@ test "the model holds when names pass between admins and engineers" {
 }
 
 fn id_of(admin: TestClient, name: Str) -> Text {
-  listed = admin.get("/engineers")
-  for i in 0..listed.int_at("items.size") {
-    if listed.text_at("items.{i}.name") == name { return listed.text_at("items.{i}.id") }
-  }
-
-  panic("nobody has that name")
+  listed = items_of(admin.get("/engineers"))
+  account =
+    listed.first_where(item => item.text_at("name") == name) else panic("nobody has that name")
+  account.text_at("id")
 }
 
 fn remove(admin: TestClient, name: Str) -> Int {
@@ -143,10 +141,7 @@ fn remove(admin: TestClient, name: Str) -> Int {
 
 // Returns each name, and whether it's an admin's.
 fn everyone(admin: TestClient) -> List<Text> {
-  listed = admin.get("/engineers")
-  List.filled_by(Size(listed.int_at("items.size")), i => {
-    "{listed.text_at("items.{i}.name")} {listed.json_at("items.{i}.is_admin")}"
-  })
+  items_of(admin.get("/engineers")).map(item => "{item.text_at("name")} {item.json_at("is_admin")}")
 }
 
 test "an earlier admin still invites and removes engineers, but can't touch a later admin" {
@@ -270,9 +265,9 @@ test "what a removed admin made stays valid, until README.md's steps find and en
 
     (team, keys) = (owner.get("/engineers"), owner.get("/agents/{agent_id}/keys"))
     expect keys.text_at("items.1.creator") == thief_id
-    for i in 0..keys.int_at("items.size") {
-      if team.contains(keys.text_at("items.{i}.creator")) { continue }
-      expect owner.delete("/agents/{agent_id}/keys/{keys.text_at("items.{i}.id")}").status() == 204
+    for key in items_of(keys) {
+      if team.contains(key.text_at("creator")) { continue }
+      expect owner.delete("/agents/{agent_id}/keys/{key.text_at("id")}").status() == 204
     }
 
     expect mallory.get("/stacks").status() == 401 and try_join("oscar", codes[1]).status() == 403

@@ -90,7 +90,7 @@ test "an invitation that's sent again gets a new code, which ends the first" {
 test "an invitation that races the end of its session is saved before that, or not at all" {
   with_server(() => {
     (admin, other) = (log_in("admin"), log_in("admin"))
-    id = scenes.current_session(other)
+    id = scenes.session_id(other)
     results = simulate(only: [], () => tasks.map_index(2, i => {
       if i == 0 { return invite(other, "ann").status() }
       expect admin.delete("/sessions/{id}").status() == 204

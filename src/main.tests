@@ -6,9 +6,8 @@ import server/scenarios { TestClient, as_user, kill, start, wait }
 import server/test_db
 import ./inference { Outcome }
 import ./scenes {
-  add_agent, add_engineer, current_session, declare, define, invite, log_in, make_key, open_retests,
-  password_of, probe, register, report, try_join, try_log_in, with_core_stack, with_key,
-  with_server,
+  add_agent, add_engineer, declare, define, invite, log_in, make_key, open_retests, password_of,
+  probe, register, report, session_id, try_join, try_log_in, with_core_stack, with_key, with_server,
 }
 
 with scenarios
@@ -47,7 +46,7 @@ fn set_up_team(name: Str) -> Customer {
 fn shut_out(admin: TestClient, engineer: TestClient) -> List<TestClient> {
   name = engineer.name
   ended = as_user("{name}-thief").with_login(try_log_in(name, password_of(name)))
-  expect engineer.delete("/sessions/{current_session(ended)}").status() == 204
+  expect engineer.delete("/sessions/{session_id(ended)}").status() == 204
 
   invited = invite(admin, "{name}-leaver")
   _ = try_join("{name}-leaver", invited.text_at("code"))

@@ -5,7 +5,8 @@ import keys { FakeKeys }
 import random
 import server/scenarios { TestClient }
 import ./scenes {
-  add_agent, at, define, log_in, open_retests, probe, report, skip, with_core_stack, with_server,
+  add_agent, at, columns_of, define, items_of, log_in, open_retests, probe, report, skip,
+  with_core_stack, with_server,
 }
 
 with scenarios
@@ -218,10 +219,9 @@ fn expect_the_same_retests(engineer: TestClient, model: Map<Route, ModelPath>) {
     }
   }
 
-  page = engineer.get("/retests")
-  listed = List.filled_by(Size(page.int_at("items.size")), i => {
-    "{page.int_at("items.{i}.path_id")} {page.text_at("items.{i}.state")} "
-      + "{page.json_at("items.{i}.before")} {page.json_at("items.{i}.after")}"
+  listed = items_of(engineer.get("/retests")).map(retest => {
+    "{retest.int_at("path_id")} {retest.text_at("state")} "
+      + "{retest.json_at("before")} {retest.json_at("after")}"
   })
 
   expect listed == expected.sorted().map(each => each.1)
@@ -233,11 +233,7 @@ fn expect_the_same_wanted(agent: TestClient, number: Int, model: Map<Route, Mode
     ((try path.open).id, "{route.stack} {route.target} {try path.wanted()}")
   })
 
-  page = agent.get("/wanted-probes")
-  listed = List.filled_by(Size(page.int_at("items.size")), i => {
-    ["stack", "target", "size"].map(field => page.text_at("items.{i}.{field}")).join(" ")
-  })
-
+  listed = columns_of(agent.get("/wanted-probes"), ["stack", "target", "size"])
   expect listed == expected.sorted().map(each => each.1)
 }
 
@@ -347,10 +343,8 @@ fn play(history: [Step]) -> Map<Route, ModelPath> {
 
   // A probe that no longer counts is still listed.
   for _, path in model {
-    page = engineer.get("/paths/{path.id}/probes")
-    listed = List.filled_by(Size(page.int_at("items.size")), i => {
-      (page.int_at("items.{i}.id"), page.json_at("items.{i}.reported_mtu").to_int())
-    })
+    listed = items_of(engineer.get("/paths/{path.id}/probes"))
+      .map(item => { (item.int_at("id"), item.json_at("reported_mtu").to_int()) })
 
     expect listed == (path.set_aside + path.probes).reversed().map(each => (each.id, each.reported))
   }

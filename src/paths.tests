@@ -1,15 +1,11 @@
 import keys { FakeKeys }
 import server/scenarios { Reply }
-import ./scenes { with_four_paths, with_server }
+import ./scenes { columns_of, with_four_paths, with_server }
 
 with scenarios
 with Keys, KeyChecks = FakeKeys.with_keys([("DATABASE_URL", "".bytes)])
 
-fn listed(page: Reply) -> List<Text> {
-  List.filled_by(Size(page.int_at("items.size")), i => {
-    ["id", "size", "outcome"].map(field => page.text_at("items.{i}.{field}")).join(" ")
-  })
-}
+fn listed(page: Reply) -> List<Text> { columns_of(page, ["id", "size", "outcome"]) }
 
 test "a path lists its own probes and no others, newest first" {
   with_server(() => {

@@ -5,8 +5,8 @@ import tasks
 import server/scenarios { TestClient, wait }
 import server/test_db
 import ./scenes {
-  add_agent, add_engineer, after_a_pass, column_of, log_in, make_key, open_retests, pair, path_is,
-  probe, register, report, skip, start_with_admin, with_core_stack, with_key, with_server,
+  add_agent, add_engineer, after_a_pass, column_of, items_of, log_in, make_key, open_retests, pair,
+  path_is, probe, register, report, skip, start_with_admin, with_core_stack, with_key, with_server,
 }
 
 with scenarios
@@ -14,16 +14,9 @@ with Keys, KeyChecks = FakeKeys.with_keys([("DATABASE_URL", "".bytes)])
 
 // Returns each retest's state, `before` and `after`, newest first.
 fn results(engineer: TestClient, query: Str = "") -> List<Text> {
-  page = engineer.get("/retests?{query}")
-  List.filled_by(Size(page.int_at("items.size")), i => {
-    item = "items.{i}"
-    after = if page.json_at("{item}.after") == "null" {
-      "null"
-    } else {
-      pair(page, "{item}.after.")
-    }
-
-    "{page.text_at("{item}.state")} {pair(page, "{item}.before.")} {after}"
+  items_of(engineer.get("/retests?{query}")).map(retest => {
+    after = if retest.json_at("after") == "null" { "null" } else { pair(retest, "after.") }
+    "{retest.text_at("state")} {pair(retest, "before.")} {after}"
   })
 }
 

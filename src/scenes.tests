@@ -41,15 +41,13 @@ pub fn log_in(name: Str) -> TestClient {
   as_user(name).with_login(try_log_in(name, password_of(name)))
 }
 
-// Returns the id of the session that this client is using.
-pub fn current_session(engineer: TestClient) -> Text {
-  listed = engineer.get("/sessions")
-  for i in 0..listed.int_at("items.size") {
-    if listed.json_at("items.{i}.is_current") == "true" { return listed.text_at("items.{i}.id") }
-  }
-
-  panic("a signed-in client always has a current session")
+// Returns the session that this client is using, as its list shows it.
+pub fn current_session(engineer: TestClient) -> Reply {
+  items_of(engineer.get("/sessions")).first_where(item => item.json_at("is_current") == "true")
+    else panic("a signed-in client always has a current session")
 }
+
+pub fn session_id(engineer: TestClient) -> Text { current_session(engineer).text_at("id") }
 
 pub fn declare(engineer: TestClient, name: Str, overhead: Int) -> Reply {
   engineer.post("/tunnel-types", json.object().put("name", name).put("overhead", overhead).finish())
@@ -151,15 +149,24 @@ pub fn open_retests(engineer: TestClient, path_ids: List<Int>, reason: Str = "CH
   engineer.post("/retests", json.object().put("path_ids", path_ids).put("reason", reason).finish())
 }
 
+// Returns the items of a list, each as if it were a reply of its own.
+pub fn items_of(page: Reply) -> List<Reply> {
+  List.filled_by(Size(page.int_at("items.size")), i => {
+    Reply { end: page.end, body: page.json_at("items.{i}") }
+  })
+}
+
 // Returns one field of each item in a list.
-pub fn column_of(page: Reply, field: Str) -> List<Text> {
-  List.filled_by(Size(page.int_at("items.size")), i => page.text_at("items.{i}.{field}"))
+pub fn column_of(page: Reply, field: Str) -> List<Text> { columns_of(page, [field]) }
+
+// Returns several fields of each item in a list, with spaces between them.
+pub fn columns_of(page: Reply, fields: [Str]) -> List<Text> {
+  items_of(page).map(item => fields.map(field => item.text_at(field)).join(" "))
 }
 
 // Returns the ids of the paths that a query string finds.
 pub fn found(engineer: TestClient, query: Str) -> List<Int> {
-  page = engineer.get("/paths?{query}")
-  List.filled_by(Size(page.int_at("items.size")), i => page.int_at("items.{i}.id"))
+  items_of(engineer.get("/paths?{query}")).map(path => path.int_at("id"))
 }
 
 // Returns a status and an inferred MTU, such as "healthy/1400".

@@ -7,8 +7,8 @@ import server/scenarios { TestClient, anonymous, as_user, kill, move_clock, star
 import server/test_db
 import server/two_worlds
 import ./scenes {
-  add_agent, add_engineer, column_of, current_session, declare, password_of, probe, with_core_stack,
-  log_in, try_log_in, with_server,
+  add_agent, add_engineer, column_of, current_session, declare, log_in, password_of, probe,
+  session_id, try_log_in, with_core_stack, with_server,
 }
 
 with scenarios
@@ -56,7 +56,7 @@ test "no reply to anyone else depends on an engineer's sessions" {
     outsiders = [admin, agent, anonymous()]
     _ = worlds.secretly(ann, outsiders, () => try_log_in("ann", password_of("ann")))
     _ = probe(agent, 1200, "arrived")
-    _ = admin.delete("/sessions/{current_session(ann)}")
+    _ = admin.delete("/sessions/{session_id(ann)}")
   })
 }
 
@@ -114,14 +114,8 @@ fn log_in_from(client: TestClient, name: Str = "admin") -> TestClient {
 
 // Returns the address and the user agent that the engineer's own session shows, as JSON.
 fn origin_of(engineer: TestClient) -> Text {
-  listed = engineer.get("/sessions")
-  for i in 0..listed.int_at("items.size") {
-    if listed.json_at("items.{i}.is_current") == "true" {
-      return "{listed.json_at("items.{i}.address")} {listed.json_at("items.{i}.user_agent")}"
-    }
-  }
-
-  panic("a signed-in client always has a current session")
+  session = current_session(engineer)
+  "{session.json_at("address")} {session.json_at("user_agent")}"
 }
 
 test "a session shows where it began, whatever it says and wherever it's used" {
