@@ -2,8 +2,8 @@ import keys { FakeKeys }
 import tasks
 import server/scenarios { anonymous, as_user, move_clock }
 import ./scenes {
-  add_engineer, declare, invite, log_in, password_of, start_with_admin, try_join, try_log_in,
-  with_core_stack, with_server,
+  add_engineer, declare, invite, log_in, password_of, redefine, start_with_admin, try_join,
+  try_log_in, with_core_stack, with_server,
 }
 
 with scenarios
@@ -114,7 +114,7 @@ test "a new admin shuts out a thief who has changed the old one's password" {
     admin2 = log_in("admin2")
     expect admin2.delete("/engineers/{id}").status() == 204
 
-    expect thief.put("/stacks/core", `{"link_mtu":576,"layers":[]}`).status() == 401
+    expect redefine(thief, "core", 576, []).status() == 401
     expect admin2.get("/stacks/core").int_at("effective_mtu") == 1400
     for password in [password_of("admin"), "the thief's own"] {
       expect try_log_in("admin", password).status() == 401

@@ -5,7 +5,7 @@ import keys { FakeKeys }
 import random
 import server/scenarios { TestClient }
 import ./scenes {
-  add_agent, at, columns_of, define, items_of, log_in, open_retests, probe, report, skip,
+  add_agent, at, columns_of, define, items_of, log_in, open_retests, probe, redefine, report, skip,
   with_core_stack, with_server,
 }
 
@@ -297,8 +297,8 @@ fn play_sequel(engineer: TestClient, agent: TestClient, step: Step, edit path: M
   }
 }
 
-fn redefine(engineer: TestClient, stack: Str, mtu: Int, edit model: Map<Route, ModelPath>) {
-  expect engineer.put("/stacks/{stack}", "\{\"link_mtu\":{mtu},\"layers\":[]}").status() == 200
+fn set_mtu(engineer: TestClient, stack: Str, mtu: Int, edit model: Map<Route, ModelPath>) {
+  expect redefine(engineer, stack, mtu, []).status() == 200
   for route, edit path in model {
     if route.stack != stack or path.stack_mtu == mtu { continue }
     path.stack_mtu = mtu
@@ -324,7 +324,7 @@ fn play(history: [Step]) -> Map<Route, ModelPath> {
     play_sequel(engineer, agents[route.agent], step, edit path)
     if step.new_mtu is some(mtu) {
       stack_mtus[route.stack] = mtu
-      redefine(engineer, route.stack, mtu, edit model)
+      set_mtu(engineer, route.stack, mtu, edit model)
     }
 
     if step.pause > 0 {

@@ -1,9 +1,8 @@
 import csv
-import json
 import keys { FakeKeys }
 import server/scenarios { kill, start, wait }
 import ./scenes {
-  add_agent, after_a_pass, at, found, log_in, path_is, probe, report, skip, skip_to,
+  add_agent, after_a_pass, at, found, log_in, path_is, probe, report, set_link, skip, skip_to,
   with_core_stack, with_server,
 }
 
@@ -169,7 +168,7 @@ test "a stale arrival stops counting once it's too large for its stack" with sce
     admin = with_core_stack()
     agent = add_agent(admin, "edge1", "ams")
     _ = probe(agent, 1400, "arrived")
-    _ = admin.put("/stacks/core", `{"link_mtu":1499,"layers":["ipsec","gre"]}`)
+    set_link(admin, 1499)
     skip_to("2027-03-02T12:00:00Z")
     _ = probe(agent, 1200, "arrived")
 
@@ -199,11 +198,6 @@ test "a stale report counts until a probe as large as its bounce arrives" with s
   })
 }
 
-fn set_link(link_mtu: Int) {
-  body = json.object().put("link_mtu", link_mtu).put("layers", ["ipsec", "gre"]).finish()
-  expect log_in("admin").put("/stacks/core", body).status() == 200
-}
-
 fn is_stale() -> Bool {
   admin = log_in("admin")
   is_listed = found(admin, "is_stale=true") == [1]
@@ -222,7 +216,7 @@ test "the next pass judges a stale path by its stack's new MTU" with scenarios {
     expect path_is(log_in("admin")) == "healthy/1400" and is_stale()
 
     if changes_the_link {
-      set_link(1380)
+      set_link(log_in("admin"), 1380)
     } else {
       expect log_in("admin").put("/tunnel-types/ipsec", `{"overhead":196}`).status() == 200
     }
@@ -242,11 +236,11 @@ test "a stale path's black hole comes back once its stack has room for the arriv
     _ = probe(agent, 1400, "vanished")
     expect path_is(log_in("admin")) == "black_hole/1300"
 
-    set_link(1380)
+    set_link(log_in("admin"), 1380)
     skip(72h)
     expect path_is(log_in("admin")) == "nothing_arrived/null" and is_stale()
 
-    set_link(1500)
+    set_link(log_in("admin"), 1500)
     expect after_a_pass() == "black_hole/1300" and is_stale()
     expect found(log_in("admin"), "status=black_hole") == [1]
   })

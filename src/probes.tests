@@ -2,8 +2,8 @@ import keys { FakeKeys }
 import tasks
 import server/scenarios { TestClient, anonymous }
 import ./scenes {
-  add_agent, add_engineer, define, log_in, make_key, probe, register, report, skip, with_core_stack,
-  with_key, with_server,
+  add_agent, add_engineer, define, log_in, make_key, probe, register, report, set_link, skip,
+  with_core_stack, with_key, with_server,
 }
 
 with scenarios
@@ -23,7 +23,7 @@ test "probes add up to a path's status and MTU, which follows its stack" {
     expect path.int_at("evidence.smallest_vanished") == 1300
     expect admin.get("/paths/1/probes").text_at("items.0.outcome") == "arrived"
 
-    _ = admin.put("/stacks/core", `{"link_mtu":1350,"layers":["ipsec","gre"]}`)
+    set_link(admin, 1350)
     expect admin.get("/paths/1").int_at("inferred_mtu") == 1250
     expect admin.delete("/stacks/core").status() == 409
     expect admin.get("/paths/2").status() == 404 and admin.get("/paths/2/probes").status() == 404

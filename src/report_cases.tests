@@ -4,8 +4,8 @@ import keys { FakeKeys }
 import tasks
 import server/scenarios { TestClient }
 import ./scenes {
-  add_agent, after_a_pass, column_of, log_in, open_retests, pair, path_is, probe, report, skip,
-  with_core_stack, with_server,
+  add_agent, after_a_pass, column_of, log_in, open_retests, pair, path_is, probe, report, set_link,
+  skip, with_core_stack, with_server,
 }
 
 with scenarios
@@ -107,14 +107,14 @@ test "a report that a retest has set aside stays aside when the stack grows agai
   with_an_arrival((admin, agent) => {
     _ = report(agent, 1400, "1300")
     expect path_is(admin) == "healthy/1300"
-    _ = admin.put("/stacks/core", `{"link_mtu":1380,"layers":["ipsec","gre"]}`)
+    set_link(admin, 1380)
     expect path_is(admin) == "healthy/1280"
 
     _ = open_retests(admin, [1])
     for _ in 0..3 { _ = probe(agent, 1280, "arrived") }
     expect smallest_reported(admin) is none
 
-    _ = admin.put("/stacks/core", `{"link_mtu":1500,"layers":["ipsec","gre"]}`)
+    set_link(admin, 1500)
     expect path_is(admin) == "healthy/1400" and after_a_pass() == "healthy/1400"
     expect log_in("admin").get("/paths/1/probes").int_at("items.3.reported_mtu") == 1300
   })

@@ -6,7 +6,8 @@ import server/scenarios { TestClient, wait }
 import server/test_db
 import ./scenes {
   add_agent, add_engineer, after_a_pass, column_of, items_of, log_in, make_key, open_retests, pair,
-  path_is, probe, register, report, skip, start_with_admin, with_core_stack, with_key, with_server,
+  path_is, probe, redefine, register, report, set_link, skip, start_with_admin, with_core_stack,
+  with_key, with_server,
 }
 
 with scenarios
@@ -94,7 +95,7 @@ test "a retest finds a lower MTU to the byte, and a second confirms that the sta
     first = "finished healthy/1400 {found}"
     expect results(admin) == [first]
 
-    _ = admin.put("/stacks/core", `{"link_mtu":1460,"layers":["ipsec","gre"]}`)
+    set_link(admin, 1460)
     expect path_is(admin) == found
     _ = open_retests(admin, [1])
     expect answer_all(agent, when_too_large) == [1360, 1360, 1360]
@@ -144,7 +145,7 @@ test "a cancelled retest sets nothing aside, and the next starts from the new MT
   with_a_black_hole((admin, agent) => {
     _ = open_retests(admin, [1])
     log(agent, 2, 1400, "arrived")
-    expect admin.put("/stacks/core", `{"link_mtu":1500,"layers":["gre","ipsec"]}`).status() == 200
+    expect redefine(admin, "core", 1500, ["gre", "ipsec"]).status() == 200
     expect results(admin) == ["open black_hole/1300 null"]
 
     _ = admin.put("/tunnel-types/gre", `{"overhead":28}`)

@@ -3,7 +3,8 @@ import tasks
 import server/scenarios { TestClient }
 import server/test_db
 import ./scenes {
-  add_engineer, column_of, open_retests, skip, log_in, with_four_paths, with_server,
+  add_engineer, column_of, definition, log_in, open_retests, redefine, skip, with_four_paths,
+  with_server,
 }
 
 with scenarios
@@ -111,8 +112,8 @@ test "a change to a stack's MTU cancels its open retests, and no other stack's" 
     _ = admin.delete("/retests/4")
     already_ended = admin.get("/retests?path_id=4").body
     (route, change) = each(
-      ("/stacks/core", `{"link_mtu":1501,"layers":["ipsec","gre"]}`),
-      ("/stacks/core", `{"link_mtu":1500,"layers":["ipsec","gre:25"]}`),
+      ("/stacks/core", definition(1501, ["ipsec", "gre"])),
+      ("/stacks/core", definition(1500, ["ipsec", "gre:25"])),
       ("/tunnel-types/ipsec", `{"overhead":77}`),
     )
     expect admin.put(route, change).status() == 200
@@ -127,7 +128,7 @@ test "neither time nor a change that leaves the MTU as it was cancels a retest" 
     admin = with_four_paths()
     _ = open_retests(admin, [1])
     for (route, change, status) in [
-      ("/stacks/core", `{"link_mtu":1504,"layers":["gre:28","ipsec"]}`, 200),
+      ("/stacks/core", definition(1504, ["gre:28", "ipsec"]), 200),
       ("/tunnel-types/gre", `{"overhead":30}`, 200),
       ("/tunnel-types/ipsec", `{"overhead":76}`, 200),
       ("/tunnel-types/ipsec", `{"overhead":1500}`, 400),
@@ -145,7 +146,7 @@ test "a retest that's opened as its stack changes is cancelled, or else has the 
     admin = with_four_paths()
     replies = simulate(only: [], () => tasks.map_index(2, i => {
       if i == 0 { return open_retests(admin, [1]) }
-      admin.put("/stacks/core", `{"link_mtu":1460,"layers":["ipsec","gre"]}`)
+      redefine(admin, "core", 1460, ["ipsec", "gre"])
     }))
 
     expect replies[0].status() == 201 and replies[1].status() == 200

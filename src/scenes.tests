@@ -73,12 +73,26 @@ pub fn define(engineer: TestClient, name: Str, link_mtu: Int, layers: List<Text>
   engineer.post("/stacks", body)
 }
 
+// Returns the body of a request that redefines a stack.
+pub fn definition(link_mtu: Int, layers: List<Text>) -> Text {
+  json.object().put("link_mtu", link_mtu).put("layers", layers).finish()
+}
+
+pub fn redefine(engineer: TestClient, name: Str, link_mtu: Int, layers: List<Text>) -> Reply {
+  engineer.put("/stacks/{name}", definition(link_mtu, layers))
+}
+
 // Signs in the admin, who defines the stack "core", with an effective MTU of 1400.
 pub fn with_core_stack() -> TestClient {
   admin = log_in("admin")
   expect declare(admin, "ipsec", 76).status() == 201 and declare(admin, "gre", 24).status() == 201
   expect define(admin, "core", 1500, ["ipsec", "gre"]).int_at("effective_mtu") == 1400
   admin
+}
+
+// Gives the stack "core" another link. Its effective MTU is 100 less than the link's.
+pub fn set_link(engineer: TestClient, link_mtu: Int) {
+  expect redefine(engineer, "core", link_mtu, ["ipsec", "gre"]).status() == 200
 }
 
 pub fn register(engineer: TestClient, host: Str, site: Str) -> Reply {

@@ -2,7 +2,7 @@ import keys { FakeKeys }
 import server/db { Db }
 import server/scenarios
 import server/test_db
-import ./scenes { declare, define, with_core_stack, with_server }
+import ./scenes { declare, define, redefine, with_core_stack, with_server }
 
 with scenarios
 with Keys, KeyChecks = FakeKeys.with_keys([("DATABASE_URL", "".bytes)])
@@ -62,12 +62,12 @@ test "a stack is redefined whole or not at all, and can be removed" {
   with_server(() => {
     admin = with_core_stack()
     before = admin.get("/stacks/core").body
-    expect admin.put("/stacks/core", `{"link_mtu":24,"layers":["gre"]}`).status() == 400
+    expect redefine(admin, "core", 24, ["gre"]).status() == 400
     expect admin.get("/stacks/core").body == before
 
-    changed = admin.put("/stacks/core", `{"link_mtu":9000,"layers":["gre"]}`)
+    changed = redefine(admin, "core", 9000, ["gre"])
     expect changed.int_at("effective_mtu") == 8976 and changed.int_at("layers.size") == 1
-    expect admin.put("/stacks/other", `{"link_mtu":9000,"layers":["gre"]}`).status() == 404
+    expect redefine(admin, "other", 9000, ["gre"]).status() == 404
     expect admin.delete("/stacks/core").status() == 204
     expect admin.get("/stacks/core").status() == 404
   })
