@@ -21,7 +21,7 @@ type History = List<Step> where 1 <= it.size <= 12
 
 data Person { id: Text, name: Text, is_admin: Bool, client: TestClient }
 
-// The ticket's rules, with no roles. `people` are in the order that they were added.
+// A model of README.md's "Admins", with no roles. `people` are in the order that they were added.
 data Team { people: List<Person> = [], removed: List<Person> = [], used_names: List<Text> = [] }
 
 fn Team.find(self, name: Str) -> Int? { @people.find_where(person => person.name == name) }
@@ -57,7 +57,7 @@ fn Team.play(edit self, step: Step) {
       } else if @find(who.name) is not none {
         expect reply.status() == 409  // A code for that name would take over its account.
       } else {
-        expect scenes.try_join(who.name, reply.text_at("code")).status() == 204
+        expect try_join(who.name, reply.text_at("code")).status() == 204
         @add(who.name, false)
       }
     }
@@ -194,7 +194,7 @@ test "a thief who takes the next admin's name only makes the owner choose anothe
     code = invite(thief, "admin2").text_at("code")
     start_with_admin("admin2")
     expect try_log_in("admin2", password_of("admin2")).status() == 401
-    expect scenes.try_join("admin2", code).status() == 204
+    expect try_join("admin2", code).status() == 204
     expect everyone(thief) == ["admin true", "admin2 false"]
 
     start_with_admin("unforeseen")

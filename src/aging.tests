@@ -1,6 +1,4 @@
-fn arrived(size: PacketSize) -> Probe { Probe { size, outcome: :arrived } }
-fn bounced(size: PacketSize) -> Probe { Probe { size, outcome: :bounced } }
-fn vanished(size: PacketSize) -> Probe { Probe { size, outcome: :vanished } }
+import ./sample_probes { arrived, bounced, vanished }
 
 // On a stack whose effective MTU is 1400.
 fn still_counts(stale: Probe, fresh: [Probe]) -> Bool {

@@ -1,14 +1,13 @@
 // No route should be able to break the database's rules, so these send it statements of their own.
 import keys { FakeKeys }
 import sql
-import server/db { Db, Tx }
 import server/scenarios
 import server/test_db
 import ./inference { Status }
 import ./main
 import ./scenes {
-  add_agent, first_admin, found, log_in, make_key, open_retests, path_is, probe, skip_to,
-  with_core_stack, with_key, with_server,
+  add_agent, commits, execute, first_admin, found, log_in, make_key, open_retests, path_is, probe,
+  skip_to, with_core_stack, with_key, with_server,
 }
 
 with scenarios
@@ -24,20 +23,18 @@ test "the database refuses any status but the one that a path's evidence gives" 
       ("d", :inconsistent, [(1200, "arrived"), (1200, "vanished")]),
       ("e", :inconsistent, [(1200, "arrived"), (1200, "bounced")]),
     ]
-    with db.Pool = db.new_pool(), Db = test_db.of_scene() {
-      for (target, right, probes) in paths {
-        for (size, outcome) in probes { _ = probe(agent, size, outcome, target: target) }
-        expect db.execute("update path set status = {right} where target = {target}") == 1
-        for wrong in Status.all.filter(status => status != right) {
-          expect db.execute("update path set status = {wrong} where target = {target}") fails
-        }
+    for (target, right, probes) in paths {
+      for (size, outcome) in probes { _ = probe(agent, size, outcome, target: target) }
+      expect execute(["update path set status = {right} where target = {target}"]) == 1
+      for wrong in Status.all.filter(status => status != right) {
+        expect execute(["update path set status = {wrong} where target = {target}"]) fails
       }
     }
   })
 }
 
-// Path 1 is a black hole, whose first probe is 25 hours before its last. Its pass is yet to come.
-fn with_a_black_hole(scene: fn()) {
+// Path 1 is a black hole, whose first loss is 25 hours before its last. Its pass is yet to come.
+fn with_a_stale_loss(scene: fn()) {
   with_server(() => {
     agent = add_agent(with_core_stack(), "edge1", "ams")
     _ = probe(agent, 1250, "vanished")
@@ -50,21 +47,8 @@ fn with_a_black_hole(scene: fn()) {
   })
 }
 
-// Runs one transaction, and returns whether the database let it commit.
-fn commits(statements: [sql.Statement]) -> Bool {
-  with db.Pool = db.new_pool(), Db = test_db.of_scene() {
-    db.transaction(tx => {
-      for statement in statements { tx.execute(statement) }
-    }) catch _ {
-      return false
-    }
-  }
-
-  true
-}
-
 test "the database refuses evidence that a path's probes don't give" {
-  with_a_black_hole(() => {
+  with_a_stale_loss(() => {
     expect not commits([
       """
         update path set status = 'healthy', smallest_vanished = null, largest_missing = null
@@ -90,7 +74,7 @@ test "the database refuses evidence that a path's probes don't give" {
 }
 
 test "the database refuses a pass that counts too many probes or too few" {
-  with_a_black_hole(() => {
+  with_a_stale_loss(() => {
     review_at = Clock.now() + 48h
 
     // The stale loss can't be dropped until a later probe overrules it.
@@ -120,7 +104,7 @@ test "the database refuses a pass that counts too many probes or too few" {
 }
 
 test "the database refuses to leave a path with no next pass" {
-  with_a_black_hole(() => {
+  with_a_stale_loss(() => {
     expect not commits(["update path set review_at = null where id = {each(1, 2)}"])
   })
 }
@@ -139,7 +123,7 @@ fn can_log(probes: [(Int, Str)], largest_arrived: Int = 1200) -> Bool {
 }
 
 test "the database refuses a probe that isn't counted toward its path" {
-  with_a_black_hole(() => {
+  with_a_stale_loss(() => {
     expect not commits([
       "insert into probe (path_id, size, outcome, logged_at) values (1, 1150, 'arrived', now())",
     ])
@@ -174,7 +158,7 @@ fn can_report(size: Int, outcome: Str, reported_mtu: Int) -> Bool {
 }
 
 test "the database refuses a report, unless it's a bounce's and is from 1 to below its size" {
-  with_a_black_hole(() => {
+  with_a_stale_loss(() => {
     expect not can_report(1200, "arrived", 1100) and not can_report(1300, "vanished", 1100)
     expect not can_report(1500, "bounced", 0) and not can_report(1500, "bounced", 1500)
     expect can_report(1500, "bounced", 1499) and can_report(1500, "bounced", 1)
@@ -182,7 +166,7 @@ test "the database refuses a report, unless it's a bounce's and is from 1 to bel
 }
 
 test "the database refuses a smallest report that a path's probes don't give" {
-  with_a_black_hole(() => {
+  with_a_stale_loss(() => {
     expect not commits(["update path set smallest_reported = 1250 where id = 1"])
     expect can_report(1500, "bounced", 1250)
     expect not can_report(1500, "bounced", 1251)
@@ -213,14 +197,14 @@ test "the database refuses a smallest report that a path's probes don't give" {
 }
 
 test "the database never changes or removes a probe" {
-  with_a_black_hole(() => {
+  with_a_stale_loss(() => {
     expect not commits(["update probe set outcome = 'arrived' where id = 4"])
     expect not commits(["delete from probe where id = 4"])
   })
 }
 
 test "the database lets only a finished retest set probes aside, and for good" {
-  with_a_black_hole(() => {
+  with_a_stale_loss(() => {
     admin = log_in("admin")
     _ = open_retests(admin, [1])
     expect can_log([(1150, "arrived"), (1100, "arrived")])
@@ -252,7 +236,7 @@ test "the database lets only a finished retest set probes aside, and for good" {
 }
 
 test "the database cancels a retest whatever changes the MTU, and never changes it after that" {
-  with_a_black_hole(() => {
+  with_a_stale_loss(() => {
     admin = log_in("admin")
     _ = open_retests(admin, [1])
     expect not commits(["update retest set wanted_size = 1401"])

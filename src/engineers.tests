@@ -2,8 +2,8 @@ import keys { FakeKeys }
 import tasks
 import server/scenarios { anonymous, as_user, move_clock }
 import ./scenes {
-  add_engineer, declare, invite, log_in, password_of, redefine, start_with_admin, try_join,
-  try_log_in, with_core_stack, with_server,
+  add_engineer, declare, invite, log_in, password_of, redefine, session_id, start_with_admin,
+  try_join, try_log_in, with_core_stack, with_server,
 }
 
 with scenarios
@@ -13,7 +13,7 @@ test "an invitation's code works once, and only the admin gives them out" {
   with_server(() => {
     admin = log_in("admin")
     code = invite(admin, "ann").text_at("code")
-    expect try_log_in("ann", scenes.password_of("ann")).status() == 401
+    expect try_log_in("ann", password_of("ann")).status() == 401
     expect try_join("ann", "not the code").status() == 403
     expect try_join("ann", code).status() == 204
     expect try_join("mallory", code).status() == 403
@@ -51,7 +51,7 @@ test "an engineer who is removed is shut out at once" {
 
     expect admin.delete("/engineers/{ann_id}").status() == 204
     expect declare(ann, "gre", 24).status() == 401
-    expect try_log_in("ann", scenes.password_of("ann")).status() == 401
+    expect try_log_in("ann", password_of("ann")).status() == 401
   })
 }
 
@@ -90,7 +90,7 @@ test "an invitation that's sent again gets a new code, which ends the first" {
 test "an invitation that races the end of its session is saved before that, or not at all" {
   with_server(() => {
     (admin, other) = (log_in("admin"), log_in("admin"))
-    id = scenes.session_id(other)
+    id = session_id(other)
     results = simulate(only: [], () => tasks.map_index(2, i => {
       if i == 0 { return invite(other, "ann").status() }
       expect admin.delete("/sessions/{id}").status() == 204

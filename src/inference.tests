@@ -1,10 +1,4 @@
-fn arrived(size: PacketSize) -> Probe { Probe { size, outcome: :arrived } }
-fn bounced(size: PacketSize) -> Probe { Probe { size, outcome: :bounced } }
-fn vanished(size: PacketSize) -> Probe { Probe { size, outcome: :vanished } }
-
-fn reported(size: PacketSize, reported_mtu: PacketSize) -> Probe {
-  Probe { size, outcome: :bounced, reported_mtu }
-}
+import ./sample_probes { arrived, bounced, reported, vanished }
 
 // On a stack whose effective MTU is 1400.
 fn verdict(probes: [Probe]) -> (Status, PacketSize?) {

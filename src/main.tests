@@ -2,12 +2,13 @@
 import json
 import keys { FakeKeys }
 import server/access_test { Customer }
-import server/scenarios { TestClient, as_user, kill, start, wait }
+import server/scenarios { TestClient, as_user, wait }
 import server/test_db
 import ./inference { Outcome }
 import ./scenes {
   add_agent, add_engineer, declare, define, invite, log_in, make_key, open_retests, password_of,
-  probe, register, report, session_id, try_join, try_log_in, with_core_stack, with_key, with_server,
+  probe, register, report, session_id, skip, try_join, try_log_in, with_core_stack, with_key,
+  with_server,
 }
 
 with scenarios
@@ -124,10 +125,7 @@ test "any probes leave a path that keeps the rules, before and after a pass" (hi
 
     expect_the_rules_hold(history)
 
-    kill()
-    wait(48h)
-    start([])
-    wait(10s)
+    skip(48h)
     expect_the_rules_hold(history)
   })
 }

@@ -1,12 +1,15 @@
 // What the scenes share. A scene runs the real server beside an empty database, on a simulated
 // network and clock, which starts on 2027-03-01 just after 09:00 UTC.
 import json
+import sql
 import time
-import server/db { Schema }
+import server/db { Db, Schema }
 import server/scenarios { Reply, TestClient, anonymous, as_user, kill, start, wait }
 import server/test_db
 import ./database
 import ./main
+
+// ## The server and its clock
 
 pub fn password_of(name: Str) -> Text { "{name} has a long password" }
 
@@ -33,6 +36,8 @@ pub fn skip(duration: Duration) {
 
 pub fn skip_to(text: Str) { skip(at(text) - Clock.now()) }
 
+// ## Engineers
+
 pub fn try_log_in(name: Str, password: Str) -> Reply {
   anonymous().post("/login", json.object().put("name", name).put("password", password).finish())
 }
@@ -49,10 +54,6 @@ pub fn current_session(engineer: TestClient) -> Reply {
 
 pub fn session_id(engineer: TestClient) -> Text { current_session(engineer).text_at("id") }
 
-pub fn declare(engineer: TestClient, name: Str, overhead: Int) -> Reply {
-  engineer.post("/tunnel-types", json.object().put("name", name).put("overhead", overhead).finish())
-}
-
 pub fn invite(admin: TestClient, name: Str) -> Reply {
   body = json.object().put("name", name).put("password", password_of(admin.name)).finish()
   admin.post("/engineers", body)
@@ -66,6 +67,12 @@ pub fn try_join(name: Str, code: Str) -> Reply {
 pub fn add_engineer(admin: TestClient, name: Str) -> TestClient {
   expect try_join(name, invite(admin, name).text_at("code")).status() == 204
   log_in(name)
+}
+
+// ## Tunnel types and stacks
+
+pub fn declare(engineer: TestClient, name: Str, overhead: Int) -> Reply {
+  engineer.post("/tunnel-types", json.object().put("name", name).put("overhead", overhead).finish())
 }
 
 pub fn define(engineer: TestClient, name: Str, link_mtu: Int, layers: List<Text>) -> Reply {
@@ -94,6 +101,8 @@ pub fn with_core_stack() -> TestClient {
 pub fn set_link(engineer: TestClient, link_mtu: Int) {
   expect redefine(engineer, "core", link_mtu, ["ipsec", "gre"]).status() == 200
 }
+
+// ## Agents, probes and retests
 
 pub fn register(engineer: TestClient, host: Str, site: Str) -> Reply {
   engineer.post("/agents", json.object().put("host", host).put("site", site).finish())
@@ -163,6 +172,8 @@ pub fn open_retests(engineer: TestClient, path_ids: List<Int>, reason: Str = "CH
   engineer.post("/retests", json.object().put("path_ids", path_ids).put("reason", reason).finish())
 }
 
+// ## Reading replies
+
 // Returns the items of a list, each as if it were a reply of its own.
 pub fn items_of(page: Reply) -> List<Reply> {
   List.filled_by(Size(page.int_at("items.size")), i => {
@@ -193,4 +204,19 @@ pub fn path_is(engineer: TestClient, id: Int = 1) -> Text { pair(engineer.get("/
 pub fn after_a_pass() -> Text {
   skip(24h)
   path_is(log_in("admin"))
+}
+
+// ## Going round the server
+
+// Sends one transaction to the scene's database, and returns how many rows it wrote.
+pub fn execute(statements: [sql.Statement]) -> Int {
+  with db.Pool = db.new_pool(), Db = test_db.of_scene() {
+    db.transaction(tx => statements.map(statement => tx.execute_and_count(statement)).sum())
+  }
+}
+
+// Returns whether the database lets that transaction commit.
+pub fn commits(statements: [sql.Statement]) -> Bool {
+  _ = execute(statements) catch _ { return false }
+  true
 }

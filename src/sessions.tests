@@ -1,13 +1,11 @@
 import json
 import keys { FakeKeys }
-import sql
 import tasks
-import server/db { Db }
 import server/scenarios { TestClient, anonymous, as_user, kill, move_clock, start, wait }
 import server/test_db
 import server/two_worlds
 import ./scenes {
-  add_agent, add_engineer, column_of, current_session, declare, log_in, password_of, probe,
+  add_agent, add_engineer, column_of, current_session, declare, execute, log_in, password_of, probe,
   session_id, try_log_in, with_core_stack, with_server,
 }
 
@@ -225,14 +223,10 @@ test "whatever fails, a login that succeeds shows its own origin, and the next o
   })
 }
 
-fn execute(statement: sql.Statement) {
-  with db.Pool = db.new_pool(), Db = test_db.of_scene() { _ = db.execute(statement) }
-}
-
 test "a session that an older build began still works, and shows no origin" {
   with_server(() => {
     earlier = log_in("admin")
-    execute("delete from login_turn")
+    _ = execute(["delete from login_turn"])
     later = log_in_from(client_at("192.0.2.9", "new"))
     expect origin_of(earlier) == "null null" and origin_of(later) == `"127.0.0.1" "new"`
   })
@@ -241,7 +235,7 @@ test "a session that an older build began still works, and shows no origin" {
 test "a login or a new password waits for the turn of one that died, and no longer" {
   with_server(() => {
     earlier = log_in_from(client_at("192.0.2.9", "died"))
-    execute("update login_turn set ends_at = starts_at + interval '10 s'")
+    _ = execute(["update login_turn set ends_at = starts_at + interval '10 s'"])
     began = Clock.now()
     later = if each(true, false) {
       log_in_from(client_at("192.0.2.9", "next"))
@@ -255,10 +249,12 @@ test "a login or a new password waits for the turn of one that died, and no long
 
 test "a login whose session is saved after its turn gets no token" {
   with_server(() => {
-    execute("""
-      create rule too_late as on insert to st_session
-      do also update login_turn set ends_at = starts_at
-      """)
+    _ = execute([
+      """
+        create rule too_late as on insert to st_session
+        do also update login_turn set ends_at = starts_at
+        """,
+    ])
     reply = try_log_in("admin", password_of("admin"))
     expect reply.status() == 500 and not reply.contains("token")
   })

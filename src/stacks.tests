@@ -1,8 +1,6 @@
 import keys { FakeKeys }
-import server/db { Db }
 import server/scenarios
-import server/test_db
-import ./scenes { declare, define, redefine, with_core_stack, with_server }
+import ./scenes { declare, define, execute, redefine, with_core_stack, with_server }
 
 with scenarios
 with Keys, KeyChecks = FakeKeys.with_keys([("DATABASE_URL", "".bytes)])
@@ -76,12 +74,10 @@ test "a stack is redefined whole or not at all, and can be removed" {
 test "the database refuses a wrong MTU, whatever writes it" {
   with_server(() => {
     _ = with_core_stack()
-    with db.Pool = db.new_pool(), Db = test_db.of_scene() {
-      expect db.execute("update stack set effective_mtu = 1401") fails
-      expect db.execute("update stack set link_mtu = 100, effective_mtu = 0") fails
-      expect db.execute("update tunnel_type set overhead = 28 where name = 'gre'") fails
-      expect db.execute("delete from layer where depth = 0") fails
-      expect db.execute("update stack set link_mtu = 1501, effective_mtu = 1401") == 1
-    }
+    expect execute(["update stack set effective_mtu = 1401"]) fails
+    expect execute(["update stack set link_mtu = 100, effective_mtu = 0"]) fails
+    expect execute(["update tunnel_type set overhead = 28 where name = 'gre'"]) fails
+    expect execute(["delete from layer where depth = 0"]) fails
+    expect execute(["update stack set link_mtu = 1501, effective_mtu = 1401"]) == 1
   })
 }
