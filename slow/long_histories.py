@@ -17,7 +17,8 @@ from concurrent.futures import ThreadPoolExecutor
 from urllib.parse import urlencode
 
 sys.path.insert(0, os.path.join(os.path.dirname(__file__), "..", "test"))
-from history import add_agent, call, pair, probe, running, sql, wait_until, with_core_stack, without_triggers
+from harness import add_agent, call, pair, probe, running, wait_until, with_core_stack
+from history import sql, without_triggers
 
 THREE_DAYS = 3 * 86400
 
@@ -80,7 +81,7 @@ def the_pass_finishes():
     assert int(sql("select count(*) from probe")) > 18_200_000
 
 
-with running(os.environ.get("EARLIER_PROGRAM", os.environ["PROGRAM"])):
+with running(program=os.environ.get("EARLIER_PROGRAM")):
     admin = with_core_stack()
     first, second = add_agent(admin, "edge1"), add_agent(admin, "edge2")
     for number in range(300):
@@ -102,7 +103,7 @@ sql("vacuum analyze probe")
 
 checks = {"retest": the_retest_finishes, "pass": the_pass_finishes}
 began = time.monotonic()
-with running(os.environ["PROGRAM"]):
+with running():
     print(f"the server started in {time.monotonic() - began:.1f} s")
     for name in sys.argv[1:] or checks:
         checks[name]()

@@ -4,10 +4,10 @@
 A transaction that reads a whole history keeps conflicting with the agents' once that's long enough.
 Counting shows this on a short one, whatever the machine's speed.
 """
-import os
 import random
 
-from history import add_agent, call, probe, running, sql, wait_until, with_core_stack, without_triggers
+from harness import add_agent, call, probe, running, wait_until, with_core_stack
+from history import sql, without_triggers
 
 RUN = 20_000  # probes in a row that are all alike
 KINDS = [
@@ -60,7 +60,7 @@ def open_retests():
 
 
 draw, targets, too_many = random.Random(1), ["a", "b", "c"], []
-with running(os.environ["PROGRAM"]):
+with running():
     sql("alter table probe set (autovacuum_enabled = off)")
     admin = with_core_stack()
     key = add_agent(admin, "edge1")
@@ -69,15 +69,16 @@ with running(os.environ["PROGRAM"]):
     open_retests()
 
 # Postgres first plans with no statistics, and then with them. The second retests have probes before them too.
-for statistics in ("select", "analyze probe"):
-    with running(os.environ["PROGRAM"]):
+for has_statistics in (False, True):
+    with running():
         for target in targets:
             add_history(key, target, draw)
-    sql(statistics)
+    if has_statistics:
+        sql("analyze probe")
 
     for job in (log_new_probes, make_a_pass, answer_the_retests, make_a_pass, open_retests):
         before = probes_read()
-        with running(os.environ["PROGRAM"]):
+        with running():
             job()
         count = probes_read() - before
         print(f"{job.__name__} read {count} probes")

@@ -1,61 +1,14 @@
 #!/usr/bin/env python3
 """Starts copies of the built server together, and removes an admin who's busy on all of them."""
-import http.client
 import json
-import os
-import subprocess
 import threading
 import time
 from concurrent.futures import ThreadPoolExecutor
 
-PASSWORD = "a password for this script"
+from harness import PASSWORD, call, connect, headers_for, log_in, running, send
+
+COPIES = 3
 STOLEN_STACK = {"link_mtu": 576, "layers": []}
-servers = []
-
-
-def connect(copy):
-    return http.client.HTTPConnection("127.0.0.1", int(os.environ["PORT"]) + copy, timeout=60)
-
-
-def headers_for(token):
-    return {"content-type": "application/json", **({"authorization": "Bearer " + token} if token else {})}
-
-
-def send(method, path, token=None, body=None, copy=0):
-    connection = connect(copy)
-    connection.request(method, path, None if body is None else json.dumps(body), headers_for(token))
-    reply = connection.getresponse()
-    text = reply.read()
-    connection.close()
-    return reply.status, json.loads(text) if "json" in reply.getheader("content-type", "") else text
-
-
-def call(status, *request, **options):
-    got, body = send(*request, **options)
-    assert got == status, (request[:2], got, body)
-    return body
-
-
-def log_in(name):
-    return call(200, "POST", "/login", body={"name": name, "password": PASSWORD})
-
-
-def wait_until_up(copy):
-    for _ in range(600):
-        try:
-            return call(200, "GET", "/healthz", copy=copy)
-        except ConnectionError:
-            time.sleep(0.1)
-    raise TimeoutError("the server didn't start")
-
-
-def start_copies(names):
-    for name in names:
-        port = str(int(os.environ["PORT"]) + len(servers))
-        settings = {**os.environ, "ADMIN_NAME": name, "ADMIN_PASSWORD": PASSWORD, "PORT": port}
-        servers.append(subprocess.Popen([os.environ["PROGRAM"]], env=settings))
-    for copy in range(len(servers)):
-        wait_until_up(copy)
 
 
 def a_busy_thief_is_shut_out_of_every_copy(owner):
@@ -64,7 +17,7 @@ def a_busy_thief_is_shut_out_of_every_copy(owner):
 
     # These writes begin while the session is good, and their bodies are held back until it isn't.
     body = json.dumps(STOLEN_STACK).encode()
-    held = [connect(copy) for copy in range(len(servers))]
+    held = [connect(copy) for copy in range(COPIES)]
     for connection in held:
         headers = {**headers_for(thief["token"]), "content-length": str(len(body))}
         connection.request("PUT", "/stacks/core", body[:-1], headers)
@@ -76,7 +29,7 @@ def a_busy_thief_is_shut_out_of_every_copy(owner):
             send("PUT", "/stacks/core", thief["token"], STOLEN_STACK, copy)
 
     with ThreadPoolExecutor(16) as pool:
-        writers = [pool.submit(keep_writing, number % len(servers)) for number in range(16)]
+        writers = [pool.submit(keep_writing, number % COPIES) for number in range(16)]
         try:
             time.sleep(1)
             call(204, "DELETE", f"/engineers/{thief['id']}", owner)
@@ -105,13 +58,7 @@ def only_one_can_remove_the_other(first, second):
     assert statuses in ([204, 401], [204, 403]), statuses
 
 
-try:
-    start_copies(["admin"])
-    start_copies(["bo", "cy"])
+with running(["admin"]), running(["bo", "cy"]):
     bo, cy = log_in("bo"), log_in("cy")
     a_busy_thief_is_shut_out_of_every_copy(bo["token"])
     only_one_can_remove_the_other(bo, cy)
-finally:
-    for server in servers:
-        server.terminate()
-        server.wait()

@@ -1,114 +1,73 @@
 #!/usr/bin/env python3
 """Races agents against two copies of the built server, and sends it the largest inputs."""
 import csv
-import http.client
 import io
 import json
-import os
 import select
-import subprocess
 import time
 from concurrent.futures import ThreadPoolExecutor
 from urllib.parse import urlencode
 
-PORTS = [int(os.environ["PORT"]), int(os.environ["PORT"]) + 1]
-PASSWORD = "a password for this script"
+from harness import (
+    add_agent, call, connect, current_session, headers_for, log_in, make_key, pair, probe, register, running, send,
+    with_core_stack,
+)
+
 LARGEST = 2**63 - 1
 
 
-def call(status, method, path, token=None, body=None, copy=0, idempotency_key=None):
-    connection = http.client.HTTPConnection("127.0.0.1", PORTS[copy], timeout=60)
-    headers = {"content-type": "application/json"}
-    if token:
-        headers["authorization"] = "Bearer " + token
-    if idempotency_key is not None:
-        headers["idempotency-key"] = idempotency_key
-    connection.request(method, path, None if body is None else json.dumps(body), headers)
-    reply = connection.getresponse()
-    text = reply.read().decode("utf-8-sig")
-    connection.close()
-    assert status in (reply.status, None), (method, path, reply.status, text)
-    return json.loads(text) if "json" in reply.getheader("content-type", "") else text
-
-
-def wait_until_up(copy):
-    for _ in range(600):
-        try:
-            return call(200, "GET", "/healthz", copy=copy)
-        except ConnectionError:
-            time.sleep(0.1)
-    raise TimeoutError("the server didn't start")
-
-
-def log_in():
-    return call(200, "POST", "/login", body={"name": "admin", "password": PASSWORD})["token"]
-
-
-def add_agent(admin, host, site):
-    agent = call(201, "POST", "/agents", admin, {"host": host, "site": site})
-    return call(201, "POST", f"/agents/{agent['id']}/keys", admin, {"password": PASSWORD})["key"]
-
-
 def every_racing_probe_counts(admin):
-    call(201, "POST", "/tunnel-types", admin, {"name": "gre", "overhead": 24})
-    call(201, "POST", "/stacks", admin, {"name": "core", "link_mtu": 1500, "layers": ["gre"]})
-    key = add_agent(admin, "edge1", "ams")
+    key = add_agent(admin, "edge1")
 
-    def send(size):
-        probe = {"stack": "core", "size": size, "outcome": "arrived" if size <= 1380 else "vanished"}
-        return call(201, "POST", "/probes", key, probe, copy=size % 2)["path_id"]
+    def log(size):
+        return probe(key, "", size, "arrived" if size <= 1380 else "vanished", copy=size % 2)
 
     with ThreadPoolExecutor(32) as pool:
-        (path_id,) = set(pool.map(send, range(1000, 1500)))
+        (path_id,) = set(pool.map(log, range(1000, 1500)))
 
     path = call(200, "GET", f"/paths/{path_id}", admin)
-    assert (path["status"], path["inferred_mtu"]) == ("black_hole", 1380), path
+    assert pair(path) == ("black_hole", 1380), path
     assert path["evidence"]["smallest_vanished"] == 1381, path
     assert len(call(200, "GET", f"/paths/{path_id}/probes", admin)["items"]) == 500
 
 
 def the_smallest_racing_report_is_used(admin):
-    key = add_agent(admin, "edge8", "ams")
-    path_id = call(201, "POST", "/probes", key, {"stack": "core", "size": 1000, "outcome": "arrived"})["path_id"]
-
-    def send(mtu):
-        probe = {"stack": "core", "size": 1476, "outcome": "bounced", "reported_mtu": mtu}
-        call(201, "POST", "/probes", key, probe, copy=mtu % 2)
-
+    key = add_agent(admin, "edge8")
+    path_id = probe(key, "", 1000)
     with ThreadPoolExecutor(16) as pool:
-        list(pool.map(send, range(1475, 1275, -1)))
+        list(pool.map(lambda mtu: probe(key, "", 1476, "bounced", mtu, copy=mtu % 2), range(1475, 1275, -1)))
 
     path = call(200, "GET", f"/paths/{path_id}", admin)
-    assert (path["status"], path["inferred_mtu"]) == ("healthy", 1276), path
+    assert pair(path) == ("healthy", 1276), path
 
 
 def racing_repeats_are_logged_once(admin):
-    agent = call(201, "POST", "/agents", admin, {"host": "edge2", "site": "ams"})["id"]
-    keys = [call(201, "POST", f"/agents/{agent}/keys", admin, {"password": PASSWORD})["key"] for _ in PORTS]
-    probe = {"stack": "core", "size": 1200, "outcome": "arrived"}
+    agent_id = register(admin, "edge2")
+    keys = [make_key(admin, agent_id) for _ in range(2)]
+    arrival = {"stack": "core", "size": 1200, "outcome": "arrived"}
 
     # Each probe goes to both copies at once, with a different one of the agent's keys.
-    def send(attempt):
+    def log_with_both_keys(attempt):
         number, copy = divmod(attempt, 2)
-        return call(201, "POST", "/probes", keys[copy], probe, copy, idempotency_key=str(number) * 4000)
+        return call(201, "POST", "/probes", keys[copy], arrival, copy, {"idempotency-key": str(number) * 4000})
 
     with ThreadPoolExecutor(16) as pool:
-        replies = list(pool.map(send, range(200)))
+        replies = list(pool.map(log_with_both_keys, range(200)))
 
     assert replies[0::2] == replies[1::2]
 
     # Then with the same agent key, and a null report in just one of the two.
-    def send_with_one_key(attempt):
+    def log_with_one_key(attempt):
         number, copy = divmod(attempt, 2)
-        body = {**probe, "target": "fra", **({"reported_mtu": None} if copy else {})}
-        return call(201, "POST", "/probes", keys[0], body, copy, idempotency_key=f"fra{number}")
+        body = {**arrival, "target": "fra", **({"reported_mtu": None} if copy else {})}
+        return call(201, "POST", "/probes", keys[0], body, copy, {"idempotency-key": f"fra{number}"})
 
     with ThreadPoolExecutor(16) as pool:
-        twins = list(pool.map(send_with_one_key, range(200)))
+        twins = list(pool.map(log_with_one_key, range(200)))
 
     assert twins[0::2] == twins[1::2]
     assert len(call(200, "GET", f"/paths/{twins[0]['path_id']}/probes", admin)["items"]) == 100
-    call(400, "POST", "/probes", keys[0], probe, idempotency_key="")
+    call(400, "POST", "/probes", keys[0], arrival, headers={"idempotency-key": ""})
     assert len(call(200, "GET", f"/paths/{replies[0]['path_id']}/probes", admin)["items"]) == 100
 
 
@@ -132,15 +91,14 @@ def the_largest_inputs_work(admin):
     call(413, "POST", "/tunnel-types", admin, {"name": "n" * (padding + 1), "overhead": 1})
 
     for size, outcome in [(LARGEST - 1, "arrived"), (LARGEST, "vanished")]:
-        probe = {"stack": name, "target": text, "size": size, "outcome": outcome}
-        call(201, "POST", "/probes", key, probe)
+        probe(key, text, size, outcome, stack=name)
     (row,) = csv.DictReader(io.StringIO(call(200, "GET", f"/suspects.csv?stack={name}", admin)))
     assert (row["target"], row["inferred_mtu"]) == (text, str(LARGEST - 1)), row
 
     bounce = {"stack": name, "size": LARGEST, "outcome": "bounced"}
     for too_large in (LARGEST, LARGEST + 1):
         call(400, "POST", "/probes", key, {**bounce, "reported_mtu": too_large})
-    path_id = call(201, "POST", "/probes", key, {"stack": name, "size": 1, "outcome": "arrived"})["path_id"]
+    path_id = probe(key, "", 1, stack=name)
     for reported, inferred in [(LARGEST - 1, LARGEST - 100), (LARGEST - 101, LARGEST - 101)]:
         call(201, "POST", "/probes", key, {**bounce, "reported_mtu": reported})
         path = call(200, "GET", f"/paths/{path_id}", admin)
@@ -150,12 +108,8 @@ def the_largest_inputs_work(admin):
 def a_long_sheet_has_every_suspect(admin):
     key = add_agent(admin, "edge3", "lhr")
     targets = [f"t{number:04}" for number in range(2500)]
-
-    def send(target):
-        call(201, "POST", "/probes", key, {"stack": "core", "target": target, "size": 1200, "outcome": "vanished"})
-
     with ThreadPoolExecutor(4) as pool:
-        list(pool.map(send, targets))
+        list(pool.map(lambda target: probe(key, target, 1200, "vanished"), targets))
 
     sheet = csv.DictReader(io.StringIO(call(200, "GET", "/suspects.csv?site=lhr", admin)))
     assert [row["target"] for row in sheet] == targets
@@ -174,12 +128,11 @@ def the_most_retests_open_and_finish_on_busy_paths(admin):
     call(201, "POST", "/stacks", admin, {"name": "narrow", "link_mtu": 70, "layers": []})
     key, reason = add_agent(admin, "edge5", "nrt"), "\U0001f573" * 255
 
-    def send(number, size, outcome):
-        probe = {"stack": "narrow", "target": str(number), "size": size, "outcome": outcome}
-        return call(201, "POST", "/probes", key, probe, copy=number % 2)["path_id"]
+    def log(number, size, outcome):
+        return probe(key, str(number), size, outcome, stack="narrow", copy=number % 2)
 
     with ThreadPoolExecutor(4) as pool:
-        path_ids = list(pool.map(lambda number: send(number, 70, "vanished"), range(1001)))
+        path_ids = list(pool.map(lambda number: log(number, 70, "vanished"), range(1001)))
     call(400, "POST", "/retests", admin, {"path_ids": path_ids, "reason": reason})
     path_ids = path_ids[999::-1]
 
@@ -188,7 +141,7 @@ def the_most_retests_open_and_finish_on_busy_paths(admin):
 
     def keep_busy(number):
         while not opened:
-            send(number, 1, "arrived")
+            log(number, 1, "arrived")
             number = (number + 8) % 1000
 
     with ThreadPoolExecutor(8) as pool:
@@ -205,15 +158,14 @@ def the_most_retests_open_and_finish_on_busy_paths(admin):
     assert wanted == [{"stack": "narrow", "target": str(n), "size": 70} for n in range(999, -1, -1)]
 
     # A hundred are answered, each by three probes at once, and a new MTU cancels the rest.
-    def answer(probe):
-        outcome = "arrived" if probe["size"] < 70 else "bounced"
-        send(int(probe["target"]), probe["size"], outcome)
+    def answer(asked):
+        log(int(asked["target"]), asked["size"], "arrived" if asked["size"] < 70 else "bounced")
 
     with ThreadPoolExecutor(16) as pool:
         for size in (70, 68, 69):
             wanted = call(200, "GET", "/wanted-probes", key)["items"]
-            assert [probe["size"] for probe in wanted] == [size] * 100
-            list(pool.map(answer, [probe for probe in wanted for _ in range(3)]))
+            assert [each["size"] for each in wanted] == [size] * 100
+            list(pool.map(answer, [each for each in wanted for _ in range(3)]))
 
     call(200, "PUT", "/stacks/narrow", admin, {"link_mtu": 69, "layers": []})
     ended = every_page("/retests?" + urlencode({"reason": reason}), admin)
@@ -223,28 +175,27 @@ def the_most_retests_open_and_finish_on_busy_paths(admin):
 
 def racing_requests_open_each_retest_once(admin):
     key = add_agent(admin, "edge7", "nrt")
-    probes = [{"stack": "core", "target": str(number), "size": 1200, "outcome": "arrived"} for number in range(100)]
-    path_ids = [call(201, "POST", "/probes", key, probe)["path_id"] for probe in probes]
+    path_ids = [probe(key, str(number), 1200) for number in range(100)]
 
     # Each path is sent to both copies at once.
-    def send(attempt):
+    def try_to_open(attempt):
         number, copy = divmod(attempt, 2)
-        body = {"path_ids": [path_ids[number]], "reason": "race"}
-        return call(None, "POST", "/retests", admin, body, copy)
+        _, reply = send("POST", "/retests", admin, {"path_ids": [path_ids[number]], "reason": "race"}, copy)
+        return "opened" if "items" in reply else reply.get("code")
 
     with ThreadPoolExecutor(8) as pool:
-        replies = list(pool.map(send, range(200)))
+        results = list(pool.map(try_to_open, range(200)))
 
-    for pair in zip(replies[0::2], replies[1::2]):
-        assert {"opened" if "items" in reply else reply.get("code") for reply in pair} == {"opened", "already_open"}, pair
+    for both in zip(results[0::2], results[1::2]):
+        assert set(both) == {"opened", "already_open"}, both
     assert len(every_page("/wanted-probes?limit=7", key)) == 100
 
 
 def a_retest_searches_the_largest_stack(admin):
     call(201, "POST", "/stacks", admin, {"name": "widest", "link_mtu": LARGEST, "layers": []})
     key = add_agent(admin, "edge6", "nrt")
-    logged = call(201, "POST", "/probes", key, {"stack": "widest", "size": 1, "outcome": "arrived"})
-    call(201, "POST", "/retests", admin, {"path_ids": [logged["path_id"]], "reason": "widest"})
+    path_id = probe(key, "", 1, stack="widest")
+    call(201, "POST", "/retests", admin, {"path_ids": [path_id], "reason": "widest"})
     for _ in range(3 * 65):
         (wanted,) = call(200, "GET", "/wanted-probes", key)["items"]
         call(201, "POST", "/probes", key, {**wanted, "outcome": "arrived" if wanted["size"] < LARGEST else "vanished"})
@@ -255,23 +206,23 @@ def a_retest_searches_the_largest_stack(admin):
 
 def slow_searches_hold_up_nothing_else(admin):
     key = add_agent(admin, "edge4", "sin")
-    probes = [{"stack": "core", "target": f"{n:a>255}", "size": 1200, "outcome": "vanished"} for n in range(1000)]
+    targets = [f"{number:a>255}" for number in range(1000)]
     with ThreadPoolExecutor(4) as pool:
-        list(pool.map(lambda probe: call(201, "POST", "/probes", key, probe), probes))
+        list(pool.map(lambda target: probe(key, target, 1200, "vanished"), targets))
 
     # Each pattern nearly matches at every place in those targets, so a search takes many seconds.
     slow = " or ".join(f'target like "%{"a" * 120}b{number}%"' for number in range(150))
     for route in ("/paths", "/suspects.csv"):
-        thief = log_in()
-        (stolen,) = [each["id"] for each in call(200, "GET", "/sessions", thief)["items"] if each["is_current"]]
+        thief = log_in()["token"]
+        stolen = current_session(thief)["id"]
 
         # That's twice as many as the server has connections to the database.
-        searches = [http.client.HTTPConnection("127.0.0.1", PORTS[0]) for _ in range(32)]
+        searches = [connect() for _ in range(32)]
         for search in searches:
-            search.request("GET", f"{route}?{urlencode({'filter': slow})}", None, {"authorization": "Bearer " + thief})
+            search.request("GET", f"{route}?{urlencode({'filter': slow})}", None, headers_for(thief))
         time.sleep(1)
 
-        call(201, "POST", "/probes", key, probes[0])
+        probe(key, targets[0], 1200, "vanished")
         call(204, "DELETE", f"/sessions/{stolen}", admin)
         finished, _, _ = select.select([search.sock for search in searches], [], [], 0)
         assert not finished, f"a probe or the end of a session waited for a search of {route}"
@@ -280,27 +231,19 @@ def slow_searches_hold_up_nothing_else(admin):
 
 
 def an_ended_session_is_dead_on_both_copies(admin):
-    thief = log_in()
-    sessions = call(200, "GET", "/sessions", thief, copy=1)["items"]
-    (stolen,) = [session["id"] for session in sessions if session["is_current"]]
+    thief = log_in()["token"]
+    stolen = current_session(thief, copy=1)["id"]
     call(204, "DELETE", f"/sessions/{stolen}", admin)
     for copy in (0, 1):
         call(401, "DELETE", "/stacks/core", thief, copy=copy)
 
 
 def log_in_from(address, headers, copy):
-    connection = http.client.HTTPConnection("127.0.0.1", PORTS[copy], timeout=60, source_address=(address, 0))
-    body = json.dumps({"name": "admin", "password": PASSWORD})
-    connection.request("POST", "/login", body, {"content-type": "application/json", **headers})
-    reply = connection.getresponse()
-    text = reply.read()
-    connection.close()
-    assert reply.status == 200, (reply.status, text)
-    return json.loads(text)["token"]
+    return log_in(address=address, headers=headers, copy=copy)["token"]
 
 
 def origin_of(token, copy):
-    (session,) = [each for each in call(200, "GET", "/sessions", token, copy=copy)["items"] if each["is_current"]]
+    session = current_session(token, copy)
     return session["address"], session["user_agent"], session["device"]
 
 
@@ -322,12 +265,8 @@ def racing_logins_each_show_their_own_origin():
         assert [origin_of(token, 0) for token in tokens] == origins
 
 
-settings = {**os.environ, "ADMIN_NAME": "admin", "ADMIN_PASSWORD": PASSWORD}
-servers = [subprocess.Popen([os.environ["PROGRAM"]], env={**settings, "PORT": str(port)}) for port in PORTS]
-try:
-    wait_until_up(0)
-    wait_until_up(1)
-    token = log_in()
+with running(["admin", "admin"]):
+    token = with_core_stack()
     every_racing_probe_counts(token)
     the_smallest_racing_report_is_used(token)
     racing_repeats_are_logged_once(token)
@@ -340,7 +279,3 @@ try:
     an_ended_session_is_dead_on_both_copies(token)
     a_thiefs_session_shows_its_own_address()
     racing_logins_each_show_their_own_origin()
-finally:
-    for server in servers:
-        server.terminate()
-        server.wait()
