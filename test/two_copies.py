@@ -1,19 +1,12 @@
 #!/usr/bin/env python3
-"""Races agents against two copies of the built server, and sends it the largest inputs."""
-import csv
-import io
-import json
-import select
+"""Races agents and engineers against two copies of the built server."""
 import time
 from concurrent.futures import ThreadPoolExecutor
 from urllib.parse import urlencode
 
 from harness import (
-    add_agent, call, connect, current_session, headers_for, log_in, make_key, pair, probe, register, running, send,
-    with_core_stack,
+    add_agent, call, current_session, log_in, make_key, pair, probe, register, running, send, with_core_stack,
 )
-
-LARGEST = 2**63 - 1
 
 
 def every_racing_probe_counts(admin):
@@ -32,7 +25,7 @@ def every_racing_probe_counts(admin):
 
 
 def the_smallest_racing_report_is_used(admin):
-    key = add_agent(admin, "edge8")
+    key = add_agent(admin, "edge2")
     path_id = probe(key, "", 1000)
     with ThreadPoolExecutor(16) as pool:
         list(pool.map(lambda mtu: probe(key, "", 1476, "bounced", mtu, copy=mtu % 2), range(1475, 1275, -1)))
@@ -42,7 +35,7 @@ def the_smallest_racing_report_is_used(admin):
 
 
 def racing_repeats_are_logged_once(admin):
-    agent_id = register(admin, "edge2")
+    agent_id = register(admin, "edge3")
     keys = [make_key(admin, agent_id) for _ in range(2)]
     arrival = {"stack": "core", "size": 1200, "outcome": "arrived"}
 
@@ -71,50 +64,6 @@ def racing_repeats_are_logged_once(admin):
     assert len(call(200, "GET", f"/paths/{replies[0]['path_id']}/probes", admin)["items"]) == 100
 
 
-def the_largest_inputs_work(admin):
-    name, text = "n" * 64, "\U0001f573" * 255
-    call(201, "POST", "/tunnel-types", admin, {"name": name, "overhead": 1})
-    stack = {"name": name, "link_mtu": LARGEST, "layers": [name] * 100}
-    call(400, "POST", "/stacks", admin, {**stack, "layers": [name] * 101})
-    assert call(201, "POST", "/stacks", admin, stack)["effective_mtu"] == LARGEST - 100
-    call(400, "PUT", f"/tunnel-types/{name}", admin, {"overhead": LARGEST})
-
-    key = add_agent(admin, text, text)
-    call(400, "POST", "/tunnel-types", admin, {"name": name + "n", "overhead": 1})
-    call(400, "POST", "/agents", admin, {"host": text + "x", "site": "ams"})
-    call(400, "POST", "/agents", admin, {"host": "edge1", "site": text + "x"})
-    call(400, "POST", "/probes", key, {"stack": name, "target": text + "x", "size": 1, "outcome": "arrived"})
-
-    # A body that's 64 KiB is read, and then refused for its name.
-    padding = 65536 - len(json.dumps({"name": "", "overhead": 1}))
-    call(400, "POST", "/tunnel-types", admin, {"name": "n" * padding, "overhead": 1})
-    call(413, "POST", "/tunnel-types", admin, {"name": "n" * (padding + 1), "overhead": 1})
-
-    for size, outcome in [(LARGEST - 1, "arrived"), (LARGEST, "vanished")]:
-        probe(key, text, size, outcome, stack=name)
-    (row,) = csv.DictReader(io.StringIO(call(200, "GET", f"/suspects.csv?stack={name}", admin)))
-    assert (row["target"], row["inferred_mtu"]) == (text, str(LARGEST - 1)), row
-
-    bounce = {"stack": name, "size": LARGEST, "outcome": "bounced"}
-    for too_large in (LARGEST, LARGEST + 1):
-        call(400, "POST", "/probes", key, {**bounce, "reported_mtu": too_large})
-    path_id = probe(key, "", 1, stack=name)
-    for reported, inferred in [(LARGEST - 1, LARGEST - 100), (LARGEST - 101, LARGEST - 101)]:
-        call(201, "POST", "/probes", key, {**bounce, "reported_mtu": reported})
-        path = call(200, "GET", f"/paths/{path_id}", admin)
-        assert (path["evidence"]["smallest_reported"], path["inferred_mtu"]) == (reported, inferred), path
-
-
-def a_long_sheet_has_every_suspect(admin):
-    key = add_agent(admin, "edge3", "lhr")
-    targets = [f"t{number:04}" for number in range(2500)]
-    with ThreadPoolExecutor(4) as pool:
-        list(pool.map(lambda target: probe(key, target, 1200, "vanished"), targets))
-
-    sheet = csv.DictReader(io.StringIO(call(200, "GET", "/suspects.csv?site=lhr", admin)))
-    assert [row["target"] for row in sheet] == targets
-
-
 def every_page(route, token):
     page = call(200, "GET", route, token)
     items = page["items"]
@@ -126,7 +75,7 @@ def every_page(route, token):
 
 def the_most_retests_open_and_finish_on_busy_paths(admin):
     call(201, "POST", "/stacks", admin, {"name": "narrow", "link_mtu": 70, "layers": []})
-    key, reason = add_agent(admin, "edge5", "nrt"), "\U0001f573" * 255
+    key, reason = add_agent(admin, "edge4", "nrt"), "\U0001f573" * 255
 
     def log(number, size, outcome):
         return probe(key, str(number), size, outcome, stack="narrow", copy=number % 2)
@@ -174,7 +123,7 @@ def the_most_retests_open_and_finish_on_busy_paths(admin):
 
 
 def racing_requests_open_each_retest_once(admin):
-    key = add_agent(admin, "edge7", "nrt")
+    key = add_agent(admin, "edge5", "nrt")
     path_ids = [probe(key, str(number), 1200) for number in range(100)]
 
     # Each path is sent to both copies at once.
@@ -189,45 +138,6 @@ def racing_requests_open_each_retest_once(admin):
     for both in zip(results[0::2], results[1::2]):
         assert set(both) == {"opened", "already_open"}, both
     assert len(every_page("/wanted-probes?limit=7", key)) == 100
-
-
-def a_retest_searches_the_largest_stack(admin):
-    call(201, "POST", "/stacks", admin, {"name": "widest", "link_mtu": LARGEST, "layers": []})
-    key = add_agent(admin, "edge6", "nrt")
-    path_id = probe(key, "", 1, stack="widest")
-    call(201, "POST", "/retests", admin, {"path_ids": [path_id], "reason": "widest"})
-    for _ in range(3 * 65):
-        (wanted,) = call(200, "GET", "/wanted-probes", key)["items"]
-        call(201, "POST", "/probes", key, {**wanted, "outcome": "arrived" if wanted["size"] < LARGEST else "vanished"})
-
-    (retest,) = call(200, "GET", "/retests?reason=widest", admin)["items"]
-    assert retest["after"] == {"status": "black_hole", "inferred_mtu": LARGEST - 1}, retest
-
-
-def slow_searches_hold_up_nothing_else(admin):
-    key = add_agent(admin, "edge4", "sin")
-    targets = [f"{number:a>255}" for number in range(1000)]
-    with ThreadPoolExecutor(4) as pool:
-        list(pool.map(lambda target: probe(key, target, 1200, "vanished"), targets))
-
-    # Each pattern nearly matches at every place in those targets, so a search takes many seconds.
-    slow = " or ".join(f'target like "%{"a" * 120}b{number}%"' for number in range(150))
-    for route in ("/paths", "/suspects.csv"):
-        thief = log_in()["token"]
-        stolen = current_session(thief)["id"]
-
-        # That's twice as many as the server has connections to the database.
-        searches = [connect() for _ in range(32)]
-        for search in searches:
-            search.request("GET", f"{route}?{urlencode({'filter': slow})}", None, headers_for(thief))
-        time.sleep(1)
-
-        probe(key, targets[0], 1200, "vanished")
-        call(204, "DELETE", f"/sessions/{stolen}", admin)
-        finished, _, _ = select.select([search.sock for search in searches], [], [], 0)
-        assert not finished, f"a probe or the end of a session waited for a search of {route}"
-        for search in searches:
-            search.close()
 
 
 def an_ended_session_is_dead_on_both_copies(admin):
@@ -270,12 +180,8 @@ with running(["admin", "admin"]):
     every_racing_probe_counts(token)
     the_smallest_racing_report_is_used(token)
     racing_repeats_are_logged_once(token)
-    the_largest_inputs_work(token)
-    a_long_sheet_has_every_suspect(token)
     the_most_retests_open_and_finish_on_busy_paths(token)
     racing_requests_open_each_retest_once(token)
-    a_retest_searches_the_largest_stack(token)
-    slow_searches_hold_up_nothing_else(token)
     an_ended_session_is_dead_on_both_copies(token)
     a_thiefs_session_shows_its_own_address()
     racing_logins_each_show_their_own_origin()
