@@ -1,4 +1,5 @@
-// The tables, and the rules that the database keeps about their rows.
+// The migrations that make the tables, and the rules that the database keeps about their rows. Its
+// triggers and other functions are in database/functions.stet.
 import sql
 import server/api_keys_sql
 import server/db
@@ -7,6 +8,8 @@ import server/idempotency_sql
 import server/jobs_sql
 import server/members_sql
 import server/session_sql
+import ./database/functions
+import ./database/replaced
 
 pub type Migrations {}
 
@@ -127,13 +130,13 @@ pub Migrations is db.Schema {
     ).ignorable(),
     db_rules.on_update("probe_never_changes", "probe", "false").ignorable(),
     db_rules.on_delete("probe_is_never_removed", "probe", "false").ignorable(),
-    db.step("check_probe_is_counted", probe_is_counted).ignorable(),
-    db.step("check_evidence_follows_probes", evidence_follows_probes).ignorable(),
+    db.step("check_probe_is_counted", replaced.probe_is_counted_v1).ignorable(),
+    db.step("check_evidence_follows_probes", replaced.evidence_follows_probes_v1).ignorable(),
 
     // An older build's pass would be refused on any path whose stale probes still count.
-    db.step("keep_stale_probes_until_overruled", evidence_follows_counted_probes),
+    db.step("keep_stale_probes_until_overruled", replaced.evidence_follows_probes_v2),
 
-    // A stale path gets no further pass, so it would keep what the last one made of it.
+    // When this was added, a stale path had no next pass. This gave it one more, by the new rule.
     db.step(
       "review_stale_paths_again",
       "update path set review_at = now() where review_at is null",
@@ -183,7 +186,7 @@ pub Migrations is db.Schema {
         """,
     ),
     db_rules.on_update("ended_retest_never_changes", "retest", "old.state = 'open'"),
-    db.step("cancel_retests_on_new_mtu", cancel_retests_on_new_mtu),
+    db.step("cancel_retests_on_new_mtu", functions.cancel_retests),
     db.step(
       "add_path_last_set_aside",
       """
@@ -193,7 +196,7 @@ pub Migrations is db.Schema {
     ),
 
     // An older build's pass would be refused on a path whose retest has set probes aside.
-    db.step("start_afresh_after_a_retest", evidence_follows_retests),
+    db.step("start_afresh_after_a_retest", replaced.evidence_follows_probes_v3),
     db.step(
       "add_probe_reported_mtu",
       """
@@ -209,8 +212,8 @@ pub Migrations is db.Schema {
     db.step("add_path_smallest_reported", "alter table path add column smallest_reported bigint"),
 
     // An older build's pass or retest would be refused if it should change the smallest report.
-    db.step("check_evidence_follows_reports", evidence_follows_reports),
-    db.step("check_report_is_counted", report_is_counted).ignorable(),
+    db.step("check_evidence_follows_reports", replaced.evidence_follows_probes_v4),
+    db.step("check_report_is_counted", functions.probe_is_counted).ignorable(),
     db.step(
       "index_probe_by_kind",
       """
@@ -225,8 +228,8 @@ pub Migrations is db.Schema {
         on probe (path_id, size, outcome, coalesce(reported_mtu, 0), logged_at)
         """,
     ),
-    db.step("read_probes_by_kind", read_probes_by_kind).ignorable(),
-    db.step("check_evidence_by_kind", evidence_follows_kinds).ignorable(),
+    db.step("read_probes_by_kind", functions.probe_readers).ignorable(),
+    db.step("check_evidence_by_kind", functions.evidence_follows_probes).ignorable(),
 
     // An older build gives a stale path no further pass, and is refused if it tries that. It shows
     // no path as stale.
@@ -263,437 +266,3 @@ pub Migrations is db.Schema {
     ).ignorable(),
   ]
 }
-
-// A retest's search starts from its stack's MTU. This is a trigger, so that it covers every way
-// that the MTU can change.
-const cancel_retests_on_new_mtu: Sql = """
-  create function cancel_retests() returns trigger language plpgsql as $$
-  begin
-    update retest set state = 'cancelled', wanted_size = null, ended_at = now()
-    where stack = new.name and state = 'open';
-    return null;
-  end $$;
-  create trigger cancel_retests after update on stack
-  for each row when (new.effective_mtu <> old.effective_mtu) execute function cancel_retests()
-  """
-
-// ## Keeping a path's evidence equal to that of its probes
-// These check each change, so that a new probe costs the same however many came before it. They're
-// plain triggers, because as db_rules they halved the rate of probes. The lock on the path's row
-// already makes its writers take turns.
-
-// This adds the trigger. Its function is replaced by the one below.
-const probe_is_counted: Sql = """
-  create function probe_is_counted() returns trigger language plpgsql as $$
-  begin
-    perform from path
-    where id = new.path_id and last_probe_at = new.logged_at and review_at is not null
-      and case new.outcome
-        when 'arrived' then new.size between smallest_arrived and largest_arrived
-          and (largest_missing is null or largest_missing > new.size)
-        when 'bounced' then new.size >= smallest_bounced
-        else new.size between smallest_vanished and largest_missing end;
-    if not found then
-      raise 'probe % is not counted toward its path', new.id;
-    end if;
-    return null;
-  end $$;
-  create constraint trigger probe_is_counted after insert on probe
-  deferrable initially deferred for each row execute function probe_is_counted()
-  """
-
-// By the commit, a new probe has to be its path's last, and to be covered by the evidence.
-const report_is_counted: Sql = """
-  create or replace function probe_is_counted() returns trigger language plpgsql as $$
-  begin
-    perform from path
-    where id = new.path_id and last_probe_at = new.logged_at and review_at is not null
-      and case new.outcome
-        when 'arrived' then new.size between smallest_arrived and largest_arrived
-          and (largest_missing is null or largest_missing > new.size)
-        when 'bounced' then new.size >= smallest_bounced
-          and (new.reported_mtu is null or new.reported_mtu >= smallest_reported)
-        else new.size between smallest_vanished and largest_missing end;
-    if not found then
-      raise 'probe % is not counted toward its path', new.id;
-    end if;
-    return null;
-  end $$
-  """
-
-// This adds the trigger. Its function is replaced by the one below.
-const evidence_follows_probes: Sql = """
-  create function evidence_follows_probes() returns trigger language plpgsql as $$
-  declare
-    expected bigint[];
-  begin
-    if tg_op = 'INSERT' then
-      expected = array[null, null, null, null, null];
-    elsif old.review_at < coalesce(new.review_at, 'infinity') then
-      select array[
-        min(size) filter (where outcome = 'arrived'),
-        max(size) filter (where outcome = 'arrived'),
-        min(size) filter (where outcome = 'bounced'),
-        min(size) filter (where outcome = 'vanished'),
-        max(size) filter (where outcome = 'vanished' and size > largest_arrived_since)]
-      into expected
-      from (
-        select size, outcome,
-          max(case outcome when 'arrived' then size else 0 end) over (order by id desc)
-            as largest_arrived_since
-        from probe
-        where path_id = new.id and logged_at >= new.last_probe_at - interval '24 hours') counted
-      having new.last_probe_at = old.last_probe_at;
-    else
-      select array[
-        least(old.smallest_arrived, case outcome when 'arrived' then size end),
-        greatest(old.largest_arrived, case outcome when 'arrived' then size end),
-        least(old.smallest_bounced, case outcome when 'bounced' then size end),
-        least(old.smallest_vanished, case outcome when 'vanished' then size end),
-        case
-          when outcome = 'vanished' then greatest(old.largest_missing, size)
-          when outcome = 'bounced' or size < old.largest_missing then old.largest_missing end]
-      into expected
-      from (select * from probe where path_id = new.id order by id desc limit 1) latest
-      where logged_at = new.last_probe_at;
-    end if;
-
-    if expected is distinct from array[new.smallest_arrived, new.largest_arrived,
-        new.smallest_bounced, new.smallest_vanished, new.largest_missing] then
-      raise 'the evidence of path % does not follow from its probes', new.id;
-    end if;
-    return null;
-  end $$;
-  create constraint trigger evidence_follows_probes after insert or update on path
-  deferrable initially deferred for each row execute function evidence_follows_probes()
-  """
-
-// This one is replaced in turn.
-const evidence_follows_counted_probes: Sql = """
-  create or replace function evidence_follows_probes() returns trigger language plpgsql as $$
-  declare
-    expected bigint[];
-  begin
-    if tg_op = 'INSERT' then
-      expected = array[null, null, null, null, null];
-    elsif old.review_at < coalesce(new.review_at, 'infinity') then
-      select array[
-        min(size) filter (where outcome = 'arrived'),
-        max(size) filter (where outcome = 'arrived'),
-        min(size) filter (where outcome = 'bounced'),
-        min(size) filter (where outcome = 'vanished'),
-        max(size) filter (where outcome = 'vanished' and size > arrived_since)]
-      into expected
-      from (
-        select *,
-          min(size) filter (where outcome <> 'arrived') over since as failed_since,
-          min(size) filter (where outcome = 'bounced' and size > arrived_since) over since
-            as bouncing_since
-        from (
-          select *,
-            max(case outcome when 'arrived' then size else 0 end)
-              over (order by is_fresh desc, last_id desc) as arrived_since
-          from (
-            select size, outcome, max(id) as last_id,
-              max(logged_at) >= new.last_probe_at - interval '24 hours' as is_fresh
-            from probe where path_id = new.id group by size, outcome) last_of_each) in_order
-        window since as (order by is_fresh desc, last_id desc)) judged
-      where is_fresh or case outcome
-        when 'arrived' then failed_since <= size
-          or size > (select effective_mtu from stack where name = new.stack)
-        when 'bounced' then arrived_since >= size
-        else arrived_since >= size or bouncing_since <= size end is not true
-      having new.last_probe_at = old.last_probe_at;
-    else
-      select array[
-        least(old.smallest_arrived, case outcome when 'arrived' then size end),
-        greatest(old.largest_arrived, case outcome when 'arrived' then size end),
-        least(old.smallest_bounced, case outcome when 'bounced' then size end),
-        least(old.smallest_vanished, case outcome when 'vanished' then size end),
-        case
-          when outcome = 'vanished' then greatest(old.largest_missing, size)
-          when outcome = 'bounced' or size < old.largest_missing then old.largest_missing end]
-      into expected
-      from (select * from probe where path_id = new.id order by id desc limit 1) latest
-      where logged_at = new.last_probe_at;
-    end if;
-
-    if expected is distinct from array[new.smallest_arrived, new.largest_arrived,
-        new.smallest_bounced, new.smallest_vanished, new.largest_missing] then
-      raise 'the evidence of path % does not follow from its probes', new.id;
-    end if;
-    return null;
-  end $$
-  """
-
-// And so is this one.
-const evidence_follows_retests: Sql = """
-  create or replace function evidence_follows_probes() returns trigger language plpgsql as $$
-  declare
-    expected bigint[];
-    is_finishing boolean = new.last_set_aside <> coalesce(old.last_set_aside, 0);
-  begin
-    if is_finishing then
-      perform from retest where path_id = new.id and state = 'finished'
-      having max(last_earlier_probe) = new.last_set_aside;
-      if not found then
-        raise 'no finished retest sets aside those probes of path %', new.id;
-      end if;
-    end if;
-
-    if tg_op = 'INSERT' then
-      expected = array[null, null, null, null, null];
-    elsif is_finishing or old.review_at < coalesce(new.review_at, 'infinity') then
-      select array[
-        min(size) filter (where outcome = 'arrived'),
-        max(size) filter (where outcome = 'arrived'),
-        min(size) filter (where outcome = 'bounced'),
-        min(size) filter (where outcome = 'vanished'),
-        max(size) filter (where outcome = 'vanished' and size > arrived_since)]
-      into expected
-      from (
-        select *,
-          min(size) filter (where outcome <> 'arrived') over since as failed_since,
-          min(size) filter (where outcome = 'bounced' and size > arrived_since) over since
-            as bouncing_since
-        from (
-          select *,
-            max(case outcome when 'arrived' then size else 0 end)
-              over (order by is_fresh desc, last_id desc) as arrived_since
-          from (
-            select size, outcome, max(id) as last_id,
-              is_finishing or max(logged_at) >= new.last_probe_at - interval '24 hours' as is_fresh
-            from probe where path_id = new.id and id > new.last_set_aside
-            group by size, outcome) last_of_each) in_order
-        window since as (order by is_fresh desc, last_id desc)) judged
-      where is_fresh or case outcome
-        when 'arrived' then failed_since <= size
-          or size > (select effective_mtu from stack where name = new.stack)
-        when 'bounced' then arrived_since >= size
-        else arrived_since >= size or bouncing_since <= size end is not true
-      having is_finishing or new.last_probe_at = old.last_probe_at;
-    else
-      select array[
-        least(old.smallest_arrived, case outcome when 'arrived' then size end),
-        greatest(old.largest_arrived, case outcome when 'arrived' then size end),
-        least(old.smallest_bounced, case outcome when 'bounced' then size end),
-        least(old.smallest_vanished, case outcome when 'vanished' then size end),
-        case
-          when outcome = 'vanished' then greatest(old.largest_missing, size)
-          when outcome = 'bounced' or size < old.largest_missing then old.largest_missing end]
-      into expected
-      from (select * from probe where path_id = new.id order by id desc limit 1) latest
-      where logged_at = new.last_probe_at;
-    end if;
-
-    if expected is distinct from array[new.smallest_arrived, new.largest_arrived,
-        new.smallest_bounced, new.smallest_vanished, new.largest_missing] then
-      raise 'the evidence of path % does not follow from its probes', new.id;
-    end if;
-    return null;
-  end $$
-  """
-
-// And this one.
-const evidence_follows_reports: Sql = """
-  create or replace function evidence_follows_probes() returns trigger language plpgsql as $$
-  declare
-    expected bigint[];
-    is_finishing boolean = new.last_set_aside <> coalesce(old.last_set_aside, 0);
-  begin
-    if is_finishing then
-      perform from retest where path_id = new.id and state = 'finished'
-      having max(last_earlier_probe) = new.last_set_aside;
-      if not found then
-        raise 'no finished retest sets aside those probes of path %', new.id;
-      end if;
-    end if;
-
-    if tg_op = 'INSERT' then
-      expected = array[null, null, null, null, null, null];
-    elsif is_finishing or old.review_at < coalesce(new.review_at, 'infinity') then
-      select array[
-        min(size) filter (where outcome = 'arrived'),
-        max(size) filter (where outcome = 'arrived'),
-        min(size) filter (where outcome = 'bounced'),
-        min(size) filter (where outcome = 'vanished'),
-        max(size) filter (where outcome = 'vanished' and size > arrived_since),
-        min(reported_mtu)]
-      into expected
-      from (
-        select *,
-          min(size) filter (where outcome <> 'arrived') over since as failed_since,
-          min(size) filter (where outcome = 'bounced' and size > arrived_since) over since
-            as bouncing_since
-        from (
-          select *,
-            max(case outcome when 'arrived' then size else 0 end)
-              over (order by is_fresh desc, last_id desc) as arrived_since
-          from (
-            select size, outcome, reported_mtu, max(id) as last_id,
-              is_finishing or max(logged_at) >= new.last_probe_at - interval '24 hours' as is_fresh
-            from probe where path_id = new.id and id > new.last_set_aside
-            group by size, outcome, reported_mtu) last_of_each) in_order
-        window since as (order by is_fresh desc, last_id desc)) judged
-      where is_fresh or case outcome
-        when 'arrived' then failed_since <= size
-          or size > (select effective_mtu from stack where name = new.stack)
-        when 'bounced' then arrived_since >= size
-        else arrived_since >= size or bouncing_since <= size end is not true
-      having is_finishing or new.last_probe_at = old.last_probe_at;
-    else
-      select array[
-        least(old.smallest_arrived, case outcome when 'arrived' then size end),
-        greatest(old.largest_arrived, case outcome when 'arrived' then size end),
-        least(old.smallest_bounced, case outcome when 'bounced' then size end),
-        least(old.smallest_vanished, case outcome when 'vanished' then size end),
-        case
-          when outcome = 'vanished' then greatest(old.largest_missing, size)
-          when outcome = 'bounced' or size < old.largest_missing then old.largest_missing end,
-        least(old.smallest_reported, reported_mtu)]
-      into expected
-      from (select * from probe where path_id = new.id order by id desc limit 1) latest
-      where logged_at = new.last_probe_at;
-    end if;
-
-    if expected is distinct from array[new.smallest_arrived, new.largest_arrived,
-        new.smallest_bounced, new.smallest_vanished, new.largest_missing, new.smallest_reported] then
-      raise 'the evidence of path % does not follow from its probes', new.id;
-    end if;
-    return null;
-  end $$
-  """
-
-// A path starts with no evidence. An update that sets probes aside has to come with the retest that
-// it finishes, and to count all of that retest's probes. One that puts off the path's review is a
-// nightly pass. Of the probes that aren't set aside, it has to count exactly the 24 hours up to the
-// last, and the earlier ones that aging.stet keeps. Any other update adds the last probe to what
-// was there, unless it changes only the times of the path's passes.
-const evidence_follows_kinds: Sql = """
-  create or replace function evidence_follows_probes() returns trigger language plpgsql as $$
-  declare
-    expected bigint[];
-    is_finishing boolean = new.last_set_aside <> coalesce(old.last_set_aside, 0);
-  begin
-    if is_finishing then
-      perform from retest where path_id = new.id and state = 'finished'
-      having max(last_earlier_probe) = new.last_set_aside;
-      if not found then
-        raise 'no finished retest sets aside those probes of path %', new.id;
-      end if;
-    end if;
-
-    if tg_op = 'INSERT' then
-      expected = array[null, null, null, null, null, null];
-    elsif is_finishing or old.review_at < new.review_at then
-      select array[
-        min(size) filter (where outcome = 'arrived'),
-        max(size) filter (where outcome = 'arrived'),
-        min(size) filter (where outcome = 'bounced'),
-        min(size) filter (where outcome = 'vanished'),
-        max(size) filter (where outcome = 'vanished' and size > arrived_since),
-        min(reported_mtu)]
-      into expected
-      from (
-        select *,
-          min(size) filter (where outcome <> 'arrived') over since as failed_since,
-          min(size) filter (where outcome = 'bounced' and size > arrived_since) over since
-            as bouncing_since
-        from (
-          select *,
-            max(case outcome when 'arrived' then size else 0 end)
-              over (order by is_fresh desc, probe_id desc) as arrived_since
-          from last_of_each_kind(new.id, new.last_set_aside, case when is_finishing then '-infinity'
-            else new.last_probe_at - interval '24 hours' end)) in_order
-        window since as (order by is_fresh desc, probe_id desc)) judged
-      where is_fresh or case outcome
-        when 'arrived' then failed_since <= size
-          or size > (select effective_mtu from stack where name = new.stack)
-        when 'bounced' then arrived_since >= size
-        else arrived_since >= size or bouncing_since <= size end is not true
-      having is_finishing or new.last_probe_at = old.last_probe_at;
-    elsif new.last_probe_at = old.last_probe_at
-      and to_jsonb(new) - 'review_at' - 'last_pass_at'
-        = to_jsonb(old) - 'review_at' - 'last_pass_at' then
-      return null;
-    else
-      select array[
-        least(old.smallest_arrived, case outcome when 'arrived' then size end),
-        greatest(old.largest_arrived, case outcome when 'arrived' then size end),
-        least(old.smallest_bounced, case outcome when 'bounced' then size end),
-        least(old.smallest_vanished, case outcome when 'vanished' then size end),
-        case
-          when outcome = 'vanished' then greatest(old.largest_missing, size)
-          when outcome = 'bounced' or size < old.largest_missing then old.largest_missing end,
-        least(old.smallest_reported, reported_mtu)]
-      into expected
-      from last_probe(new.id)
-      where logged_at = new.last_probe_at;
-    end if;
-
-    if expected is distinct from array[new.smallest_arrived, new.largest_arrived,
-        new.smallest_bounced, new.smallest_vanished, new.largest_missing, new.smallest_reported] then
-      raise 'the evidence of path % does not follow from its probes', new.id;
-    end if;
-    return null;
-  end $$
-  """
-
-// ## Reading a long history
-// A transaction that reads many probes keeps conflicting with the agents', and may never commit. So
-// these skip through an index from one kind of probe to the next, where a kind is a size, an
-// outcome and a report. They cost the same however many there are of each.
-//
-// Each query is in an order that only one index gives, and sorting is off. Otherwise Postgres may
-// choose to read the whole path, when its statistics say that's short.
-
-const read_probes_by_kind: Sql = """
-  create function last_probe(of_path bigint) returns setof probe
-  language plpgsql stable set enable_sort = off set enable_incremental_sort = off as $$
-  begin
-    return query
-    select * from probe where path_id between of_path and of_path
-    order by path_id desc, id desc limit 1;
-  end $$;
-
-  create function last_of_each_kind(of_path bigint, after_id bigint, fresh_since timestamptz,
-    smallest bigint = 1, largest bigint = 9223372036854775807)
-  returns table (probe_id bigint, size bigint, outcome text, reported_mtu bigint, is_fresh boolean)
-  language plpgsql stable set enable_sort = off set enable_incremental_sort = off as $$
-  #variable_conflict use_column
-  begin
-    return query
-    with recursive kind as (
-      (select * from probe where path_id = of_path and size between smallest and largest
-        order by size desc, outcome desc, coalesce(reported_mtu, 0) desc, id desc limit 1)
-      union all
-      select lower.* from kind, lateral (
-        select * from probe
-        where path_id = of_path and size >= smallest and (size, outcome, coalesce(reported_mtu, 0))
-          < (kind.size, kind.outcome, coalesce(kind.reported_mtu, 0))
-        order by size desc, outcome desc, coalesce(reported_mtu, 0) desc, id desc limit 1) lower)
-    select id, size, outcome, reported_mtu, logged_at >= fresh_since or (
-      select id from probe
-      where path_id = of_path and size = kind.size and outcome = kind.outcome
-        and coalesce(reported_mtu, 0) = coalesce(kind.reported_mtu, 0)
-        and logged_at >= fresh_since and id > after_id
-      order by logged_at desc limit 1) is not null
-    from kind where id > after_id;
-  end $$;
-  comment on function last_of_each_kind is
-    'A kind is fresh if any of its probes is. That may not be its last, if a clock went back';
-
-  create function first_of_each_kind(of_path bigint, after_id bigint, of_size bigint, how_many bigint)
-  returns setof probe
-  language plpgsql stable set enable_sort = off set enable_incremental_sort = off as $$
-  begin
-    return query
-    select first.* from last_of_each_kind(of_path, after_id, '-infinity', of_size, of_size) kind,
-      lateral (
-        select * from probe
-        where path_id = of_path and size = of_size and outcome = kind.outcome
-          and (coalesce(reported_mtu, 0), id) > (coalesce(kind.reported_mtu, 0), after_id)
-        order by coalesce(reported_mtu, 0), id limit how_many) first
-    where first.reported_mtu is not distinct from kind.reported_mtu;
-  end $$
-  """
