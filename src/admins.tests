@@ -1,14 +1,14 @@
 // Who may remove whom, however admins and engineers have come and gone.
 import keys { FakeKeys }
-import server/db { Db, Schema }
+import server/db { Db }
 import server/members
 import server/scenarios { TestClient }
 import server/test_db
 import ./database
 import ./main
 import ./scenes {
-  add_engineer, invite, items_of, log_in, make_key, password_of, probe, register, start_with_admin,
-  try_join, try_log_in, with_core_stack, with_key, with_server,
+  add_engineer, invite, items_of, log_in, make_key, password_of, probe, register, schema_before,
+  start_with_admin, try_join, try_log_in, with_core_stack, with_key, with_server,
 }
 
 with scenarios
@@ -227,7 +227,7 @@ test "the admins of an older build come before any who's added now" {
     "SECOND_NAME=admin2",
     "SECOND_PASSWORD=admin2 has a long password",
   ]
-  test_db.run(upgraded_main, database.Migrations.steps[..23], settings: settings, () => {
+  test_db.run(upgraded_main, schema_before(database.admin_order), settings: settings, () => {
     start_with_admin("admin2")
     earlier = ["admin", "admin2"].map(name => log_in(name))
     for admin in earlier { expect everyone(admin) == ["admin true", "admin2 true"] }

@@ -7,7 +7,7 @@ import ./inference { Status }
 import ./main
 import ./scenes {
   add_agent, commits, execute, first_admin, found, log_in, make_key, open_retests, path_is, probe,
-  skip_to, with_core_stack, with_key, with_server,
+  schema_before, skip_to, with_core_stack, with_key, with_server,
 }
 
 with scenarios
@@ -260,7 +260,7 @@ test "the rules are added to a database that's in use, whose paths then carry on
       select 1, 1300, 'vanished', last_probe_at from path
       """,
   ]
-  test_db.run(main.main, Migrations.steps[..13], settings: first_admin, inserts: inserts, () => {
+  test_db.run(main.main, schema_before(probe_keys), settings: first_admin, inserts: inserts, () => {
     agent = with_key("edge1", make_key(log_in("admin"), 1))
     expect probe(agent, 1200, "arrived").text_at("path_status") == "black_hole"
     skip_to("2027-03-03T03:00:00Z")
@@ -287,7 +287,7 @@ test "an upgrade finds a stale path's black hole, which an older build's pass ha
         (1, 1200, 'arrived', '2027-02-10T00:00:00Z')
       """,
   ]
-  test_db.run(main.main, Migrations.steps[..13], settings: first_admin, inserts: inserts, () => {
+  test_db.run(main.main, schema_before(probe_keys), settings: first_admin, inserts: inserts, () => {
     scenarios.wait(10s)
     expect found(log_in("admin"), "status=black_hole&is_stale=true") == [1]
   })
@@ -369,7 +369,8 @@ test "an upgrade puts right the stale paths that missed a change to their stack"
     "alter table path enable trigger evidence_follows_probes",
     "alter table probe enable trigger probe_is_counted",
   ]
-  test_db.run(main.main, Migrations.steps[..34], settings: first_admin, inserts: inserts, () => {
+  schema = schema_before(long_histories)
+  test_db.run(main.main, schema, settings: first_admin, inserts: inserts, () => {
     admin = log_in("admin")
     expect found(admin, "is_stale=true") == [1]
     scenarios.wait(10s)

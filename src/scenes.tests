@@ -19,6 +19,14 @@ pub fn with_server(scene: fn()) {
   test_db.run(main.main, database.Migrations.steps, settings: first_admin, scene)
 }
 
+// Returns the migrations of a build from before `later`, which is one of database.stet's lists.
+pub fn schema_before(later: [db.Step]) -> List<db.Step> {
+  steps = database.Migrations.steps
+  first = steps.find_where(step => step.statement() == later[0].statement())
+    else panic("that isn't among the migrations")
+  steps[..first]
+}
+
 // Starts the server again, as whoever runs it does to add an admin.
 pub fn start_with_admin(name: Str) {
   start(["ADMIN_NAME={name}", "ADMIN_PASSWORD={password_of(name)}"])
