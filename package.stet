@@ -7,7 +7,7 @@ limits src/main.stet
 
   // One file says which rows a statement can reach. Plain SQL can reach any (stet doc POSTGRES).
   only src/access may use server/tables, members_sql.member_names
-  only src/nightly may use src/access.paths_to_review, src/access.paths_for_review, src/access.stacks_for_review
+  only src/nightly may use src/access.next_passes, src/access.paths_for_pass, src/access.stacks_for_pass
   // An agent's key is a `SignedIn` too, so its routes are kept from what engineers reach.
   only src/agents, src/path_search, src/paths, src/retests, src/stacks, src/tunnel_types may use src/access.agents, src/access.layers, src/access.paths, src/access.probes, src/access.retests, src/access.stacks, src/access.tunnel_types
   only src/paths, src/suspects may use src/path_search.stet

@@ -149,13 +149,13 @@ pub fn ProbeAgent.open_retests(self) -> sql.Writable<Retests, sql.Everyone> {
 // ## What the nightly pass reaches
 // It has no caller, so package.stet lets only nightly.stet use these.
 
-pub fn paths_to_review() -> jobs_sql.Times<Paths, tables.Nobody> {
+pub fn next_passes() -> jobs_sql.Times<Paths, tables.Nobody> {
   jobs_sql.times(Paths.whole(), "review_at", key: "id")
 }
 
-pub fn paths_for_review() -> sql.Writable<Paths, sql.Everyone> { Paths.rows() }
+pub fn paths_for_pass() -> sql.Writable<Paths, sql.Everyone> { Paths.rows() }
 
-pub fn stacks_for_review() -> sql.Rows<Stacks> { Stacks.rows().read_only() }
+pub fn stacks_for_pass() -> sql.Rows<Stacks> { Stacks.rows().read_only() }
 
 // ## What a login reaches
 // It has no session yet, so package.stet lets only origins.stet use these.

@@ -75,18 +75,18 @@ test "the database refuses evidence that a path's probes don't give" {
 
 test "the database refuses a pass that counts too many probes or too few" {
   with_a_stale_loss(() => {
-    review_at = Clock.now() + 48h
+    next_pass = Clock.now() + 48h
 
     // The stale loss can't be dropped until a later probe overrules it.
     expect not commits([
-      "update path set smallest_vanished = 1300, review_at = {review_at} where id = 1",
+      "update path set smallest_vanished = 1300, review_at = {next_pass} where id = 1",
     ])
     expect can_log([(1250, "arrived")], largest_arrived: 1250)
 
     for (smallest_vanished, is_right) in [(1250, false), (1301, false), (1300, true)] {
       expect is_right == commits([
         """
-          update path set smallest_vanished = {smallest_vanished}, review_at = {review_at}
+          update path set smallest_vanished = {smallest_vanished}, review_at = {next_pass}
           where id = 1
           """,
       ])
@@ -96,7 +96,7 @@ test "the database refuses a pass that counts too many probes or too few" {
     expect not commits([
       """
         update path set last_probe_at = last_probe_at + interval '1 hour',
-          review_at = {review_at + 24h}
+          review_at = {next_pass + 24h}
         where id = 2
         """,
     ])

@@ -198,7 +198,7 @@ test "a stale report counts until a probe as large as its bounce arrives" with s
   })
 }
 
-fn is_stale() -> Bool {
+fn shows_as_stale() -> Bool {
   admin = log_in("admin")
   is_listed = found(admin, "is_stale=true") == [1]
   expect admin.get("/paths/1").json_at("is_stale") == "{is_listed}"
@@ -213,7 +213,7 @@ test "the next pass judges a stale path by its stack's new MTU" with scenarios {
     skip(72h)
     _ = probe(agent, 1200, "arrived")
     skip(72h)
-    expect path_is(log_in("admin")) == "healthy/1400" and is_stale()
+    expect path_is(log_in("admin")) == "healthy/1400" and shows_as_stale()
 
     if changes_the_link {
       set_link(log_in("admin"), 1380)
@@ -222,9 +222,9 @@ test "the next pass judges a stale path by its stack's new MTU" with scenarios {
     }
 
     skip_to("2027-03-08T02:59:00Z")
-    expect path_is(log_in("admin")) == "healthy/1400" and is_stale()
+    expect path_is(log_in("admin")) == "healthy/1400" and shows_as_stale()
     wait(1m)
-    expect path_is(log_in("admin")) == "healthy/1280" and is_stale()
+    expect path_is(log_in("admin")) == "healthy/1280" and shows_as_stale()
   })
 }
 
@@ -238,10 +238,10 @@ test "a stale path's black hole comes back once its stack has room for the arriv
 
     set_link(log_in("admin"), 1380)
     skip(72h)
-    expect path_is(log_in("admin")) == "nothing_arrived/null" and is_stale()
+    expect path_is(log_in("admin")) == "nothing_arrived/null" and shows_as_stale()
 
     set_link(log_in("admin"), 1500)
-    expect after_a_pass() == "black_hole/1300" and is_stale()
+    expect after_a_pass() == "black_hole/1300" and shows_as_stale()
     expect found(log_in("admin"), "status=black_hole") == [1]
   })
 }

@@ -35,8 +35,7 @@ pub fn all_paths(engineer: Engineer) -> sql.Rows<PathRow> {
       path.id, agent.site, agent.host, path.target, path.stack, stack.effective_mtu as stack_mtu,
       path.status, path.smallest_arrived, path.largest_arrived, path.smallest_bounced,
       path.smallest_vanished, path.largest_missing, path.smallest_reported, path.last_probe_at,
-      coalesce(path.last_pass_at - path.last_probe_at > {nightly.stale_after}, false) as is_stale,
-      retest.reason as retest
+      {nightly.is_stale()} as is_stale, retest.reason as retest
     from {access.paths(engineer)}
     join {access.agents(engineer)} on agent.id = path.agent_id
     join {access.stacks(engineer)} on stack.name = path.stack

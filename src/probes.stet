@@ -9,6 +9,7 @@ import server/repeats { SavedResponse }
 import server/row
 import server/verbs { Verbs }
 import ./access { ProbeAgent }
+import ./findings { Findings }
 import ./inference { Evidence, Outcome, Probe, Status }
 import ./nightly
 import ./units { Name, PacketSize }
@@ -33,15 +34,6 @@ data NewProbe is Json {
     reported_mtu is not some(mtu) or mtu < size, "reported_mtu must be less than size"
 
 data Logged is Json { id: Int, path_id: Int, path_status: Status }
-
-data Findings is Row {
-  id: Int,
-  evidence: Evidence,
-  status: Status,
-  last_probe_at: Moment,
-  review_at: Moment?,
-  last_set_aside: Int,
-}
 
 data Added is Row { id: Int, was_wanted: Bool }
 
@@ -98,13 +90,13 @@ fn log_probe(agent: ProbeAgent, edit tx: Tx, new: NewProbe, sent_key: Str?) -> L
   }
 
   status = evidence.status()
-  review_at = path.review_at else nightly.next_pass(logged_at)
+  next_pass_at = path.next_pass_at else nightly.next_pass(logged_at)
   tx.save(agent.paths(), path, Findings {
     ..path,
     evidence,
     status,
     last_probe_at: logged_at,
-    review_at,
+    next_pass_at,
     last_set_aside,
   })
 
