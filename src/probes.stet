@@ -1,23 +1,22 @@
 // Agents log their probes. Each is saved in one transaction with what it changes about its path.
 import error
 import json { Json }
-import sha256
 import sql { Row }
 import server/db { Tx }
 import server/http { SignedIn }
-import server/repeats { SavedResponse }
 import server/row
 import server/verbs { Verbs }
 import ./access { ProbeAgent }
 import ./findings { Findings }
 import ./inference { Evidence, Outcome, Probe, Status }
 import ./nightly
+import ./probe_repeats { KeyHash }
 import ./units { Name, PacketSize }
 import ./wanted_probes
 
 pub fn add_routes(edit router: http.Router<Text>) {
   router.with(http.Options { caller_kinds: ["device"] }, group => {
-    group.change("POST /probes", log_once, key: :ignored)
+    group.change("POST /probes", receive_probe, key: :ignored)
   })
 }
 
@@ -35,90 +34,60 @@ data NewProbe is Json {
 
 data Logged is Json { id: Int, path_id: Int, path_status: Status }
 
-data Added is Row { id: Int, was_wanted: Bool }
-
-// The router would compare a repeat's body byte for byte, and so tell a null report from a missing
-// one. This does its job with the probe as it was read.
-fn log_once(
+fn receive_probe(
   caller: SignedIn<Text>,
   edit tx: Tx,
   new: NewProbe,
   request: http.Request,
 ) -> http.Response {
   agent = access.probe_agent(edit tx, caller)
-
-  // A probe needs no key, but a malformed one gets 400.
-  repeats.require_key(request) catch error.Error { code: "key_required", .. } {}
-  sent_key = request.header("idempotency-key")
-
-  // The prefix keeps these apart from keys that an older build saved, which would never match.
-  key = sent_key.map(text => repeats.key(request, "probes of {caller.id}", text, compared: new))
-  match tx.claim_key(key) {
-    :first | :lapsed => {}
-    :same(kept) => return json.decode<SavedResponse>(kept.text()).replay()
-    :different(refusal) => fail refusal
-    :running => fail repeats.still_running()
-    :unsettled => fail repeats.unsettled()
-  }
-
-  response = http.json(201, json.encode(log_probe(agent, edit tx, new, sent_key)))
-  tx.remember(json.encode(SavedResponse.of(response)))
-  response
+  probe_repeats.reply_once(caller, edit tx, request, new, (same_tx, key_hash) => {
+    http.json(201, json.encode(log_probe(agent, edit same_tx, new, key_hash)))
+  })
 }
 
-// `log_once` recognizes a repeat only for a day, and only if it has the same agent key. So each
-// probe keeps a hash of its idempotency key, which is unique on its path.
-fn log_probe(agent: ProbeAgent, edit tx: Tx, new: NewProbe, sent_key: Str?) -> Logged {
+fn log_probe(agent: ProbeAgent, edit tx: Tx, new: NewProbe, key_hash: KeyHash?) -> Logged {
   path = find_or_add_path(agent, edit tx, new.stack, new.target)
   probe = Probe { size: new.size, outcome: new.outcome, reported_mtu: new.reported_mtu }
-  logged_at = Clock.now()
-  key_hash = sent_key.map(key => copy sha256.sha256(key)[..])
-  inserted = tx.execute_one<Added>("""
-    insert into {agent.probes()} (path_id, size, outcome, reported_mtu, logged_at, key_hash)
-    values ({path.id}, {probe.size}, {probe.outcome}, {probe.reported_mtu}, {logged_at}, {key_hash})
-    on conflict (path_id, key_hash) where key_hash is not null do nothing
-    returning id, exists (
-      select 1 from {agent.open_retests()} where path_id = {path.id} and wanted_size = {probe.size}
-    ) as was_wanted
-    """)
-  added = inserted else return already_logged(agent, edit tx, path, probe, key_hash)
-
-  var evidence = path.evidence.after(probe), last_set_aside = path.last_set_aside
-  if added.was_wanted and wanted_probes.advance(agent, edit tx, path.id, logged_at) is some(fresh) {
-    evidence = fresh.evidence
-    last_set_aside = fresh.last_set_aside
+  saved = save_probe(agent, edit tx, path.id, probe, key_hash) else {
+    id = probe_repeats.id_of_original(agent, edit tx, path.id, probe, key_hash)
+    return Logged { id, path_id: path.id, path_status: path.status }
   }
 
-  status = evidence.status()
-  next_pass_at = path.next_pass_at else nightly.next_pass(logged_at)
-  tx.save(agent.paths(), path, Findings {
-    ..path,
-    evidence,
-    status,
-    last_probe_at: logged_at,
-    next_pass_at,
-    last_set_aside,
-  })
-
-  Logged { id: added.id, path_id: path.id, path_status: status }
+  var updated = with_probe(path, probe, saved.logged_at)
+  if saved.was_wanted { updated = wanted_probes.advance(agent, edit tx, updated) }
+  tx.save(agent.paths(), path, updated)
+  Logged { id: saved.id, path_id: path.id, path_status: updated.status }
 }
 
-// Fails with 409 if the key was another probe's, so the agent knows that this one isn't logged.
-fn already_logged(
+// A path's first probe also sets the time of its first pass.
+fn with_probe(path: Findings, probe: Probe, logged_at: Moment) -> Findings {
+  Findings {
+    ..path.with_evidence(path.evidence.after(probe)),
+    last_probe_at: logged_at,
+    next_pass_at: path.next_pass_at else nightly.next_pass(logged_at),
+  }
+}
+
+// `was_wanted` says whether the path has an open retest that was asking for its size.
+data SavedProbe is Row { id: Int, logged_at: Moment, was_wanted: Bool }
+
+// Returns none, and saves nothing, if the path already has a probe with that hash.
+fn save_probe(
   agent: ProbeAgent,
   edit tx: Tx,
-  path: Findings,
+  path_id: Int,
   probe: Probe,
-  key_hash: List<u8>?,
-) -> Logged {
-  same = tx.one<Int>("""
-    select id from {agent.probes()}
-    where path_id = {path.id} and key_hash = {key_hash}
-      and size = {probe.size} and outcome = {probe.outcome}
-      and reported_mtu is not distinct from {probe.reported_mtu}
+  key_hash: KeyHash?,
+) -> SavedProbe? {
+  tx.execute_one<SavedProbe>("""
+    insert into {agent.probes()} (path_id, size, outcome, reported_mtu, logged_at, key_hash)
+    values ({path_id}, {probe.size}, {probe.outcome}, {probe.reported_mtu}, {Clock.now()}, {key_hash})
+    on conflict (path_id, key_hash) where key_hash is not null do nothing
+    returning id, logged_at, exists (
+      select 1 from {agent.open_retests()} where path_id = {path_id} and wanted_size = {probe.size}
+    ) as was_wanted
     """)
-  id = same else fail error.conflict("that key was used for another probe", code: "key_reused")
-  Logged { id, path_id: path.id, path_status: path.status }
 }
 
 // The path is locked, so that its probes' ids are in the order that they were counted.

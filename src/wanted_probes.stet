@@ -7,6 +7,7 @@ import server/owned
 import server/row
 import server/verbs { Verbs }
 import ./access { ProbeAgent }
+import ./findings { Findings }
 import ./inference { Evidence, Probe }
 import ./size_search
 import ./units { PacketSize }
@@ -33,48 +34,53 @@ fn list_wanted(caller: SignedIn<Text>, paging: owned.Wanted<100>) -> Page<Wanted
   Page { items: page.items.map(queued => queued.wanted), next: page.next }
 }
 
-data OpenRetest is Row { id: Int, stack_mtu: PacketSize, last_earlier_probe: Int }
+data OpenRetest is Row { id: Int, path_id: Int, stack_mtu: PacketSize, last_earlier_probe: Int }
 
-// What a path starts again from, once its retest has finished.
-pub data FreshStart { evidence: Evidence, last_set_aside: Int }
-
-// Call this after saving a probe of the size that its path's retest wants. No other size can move
-// the search on. Returns none unless this finishes it.
-pub fn advance(agent: ProbeAgent, edit tx: Tx, path_id: Int, now: Moment) -> FreshStart? {
+// Call this once `path` has counted a probe of the size that its retest wants. No other size can
+// move the search on. Returns the findings to save, which differ only if this finishes the retest.
+pub fn advance(agent: ProbeAgent, edit tx: Tx, path: Findings) -> Findings {
   retest = row.required(
-    tx.one<OpenRetest>("select * from {agent.open_retests()} where path_id = {path_id}")
+    tx.one<OpenRetest>("select * from {agent.open_retests()} where path_id = {path.id}")
   )
 
-  // Follow the search from its start, and read only the sizes that it comes to.
+  size = next_size(edit tx, retest) else return finish(agent, edit tx, retest, path)
+  tx.must_change("update {agent.open_retests()} set wanted_size = {size} where id = {retest.id}")
+  path
+}
+
+// Follows the search from its start, and reads only the sizes that it comes to. Returns none if it
+// has ended.
+fn next_size(edit tx: Tx, retest: OpenRetest) -> PacketSize? {
   var first_tries = List<Probe>()
   while size_search.wanted(first_tries, retest.stack_mtu) is some(size) {
     tried = tx.all<Probe>("""
       select size, outcome, reported_mtu
-      from first_of_each_kind({path_id}, {retest.last_earlier_probe}, {size}, {size_search.tries})
+      from first_of_each_kind(
+        {retest.path_id}, {retest.last_earlier_probe}, {size}, {size_search.tries})
       order by id limit {size_search.tries}
       """)
-    if tried.size < size_search.tries {
-      tx.must_change(
-        "update {agent.open_retests()} set wanted_size = {size} where id = {retest.id}"
-      )
-      return none
-    }
-
+    if tried.size < size_search.tries { return size }
     first_tries.extend(tried)
   }
 
-  // Only the last probe of each size, outcome and report can affect the evidence.
+  none
+}
+
+// Returns the path's findings from the retest's probes alone.
+fn finish(agent: ProbeAgent, edit tx: Tx, retest: OpenRetest, path: Findings) -> Findings {
+  // Only the last probe of each size, outcome and report can affect the evidence. A retest's probes
+  // all count however old they are, so they're taken as fresh since '-infinity'.
   last_of_each = tx.all<Probe>("""
     select size, outcome, reported_mtu
-    from last_of_each_kind({path_id}, {retest.last_earlier_probe}, '-infinity')
+    from last_of_each_kind({retest.path_id}, {retest.last_earlier_probe}, '-infinity')
     order by probe_id
     """)
   evidence = Evidence.of(last_of_each)
   tx.must_change("""
     update {agent.open_retests()}
-    set state = 'finished', wanted_size = null, ended_at = {now},
+    set state = 'finished', wanted_size = null, ended_at = {path.last_probe_at},
       after_status = {evidence.status()}, after_mtu = {evidence.inferred_mtu(retest.stack_mtu)}
     where id = {retest.id}
     """)
-  FreshStart { evidence, last_set_aside: retest.last_earlier_probe }
+  Findings { ..path.with_evidence(evidence), last_set_aside: retest.last_earlier_probe }
 }
