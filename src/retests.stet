@@ -107,31 +107,16 @@ data NewRetest is Row {
 }
 
 fn add_retests(engineer: Engineer, edit tx: Tx, opening: Opening) -> Created<Opened> {
-  paths = find_paths(engineer, edit tx, opening.path_ids)
+  paths = in_order_of(opening.path_ids, read_paths(engineer, edit tx, opening.path_ids))
   open_ones = access.retests(engineer).where("state = 'open' and path_id = any({opening.path_ids})")
   if tx.one<Int>("select path_id from {open_ones} order by path_id limit 1") is some(id) {
     fail error.conflict("path {id} already has an open retest", code: "already_open")
   }
 
   opened_by = access.name_of(edit tx, engineer)
-  opened_at = Clock.now()
   _ = tx.insert_all(
     access.retests(engineer),
-    paths.map(path => NewRetest {
-      path_id: path.id,
-      agent_id: path.agent_id,
-      place_in_queue: path.place_in_queue,
-      stack: path.stack,
-      stack_mtu: path.stack_mtu,
-      reason: opening.reason,
-      opened_by,
-      opened_at,
-      last_earlier_probe: path.last_probe,
-      before_status: path.status,
-      before_mtu: path.evidence.inferred_mtu(path.stack_mtu),
-      state: :open,
-      wanted_size: size_search.wanted([], path.stack_mtu),
-    }),
+    queue_up(paths, opening.reason, opened_by, Clock.now()),
 
     // This only meets a retest that's being opened at the same time. The transaction is then run
     // again, where a plain insert could fail on the unique index.
@@ -149,25 +134,25 @@ data PathNow is Row {
   status: Status,
   evidence: Evidence,
   last_probe: Int,
-  place_in_queue: Int,  // that a new retest would get, behind its agent's open ones
+  end_of_queue: Int,  // the last place among its agent's open retests, or 0
 }
 
-// Returns the paths in the order given, or fails with 400 if an id is unknown or repeated.
-fn find_paths(engineer: Engineer, edit tx: Tx, ids: [Int]) -> List<PathNow> {
-  // The `between` keeps Postgres to probe_by_path. With `=`, if one path has nearly all the probes,
-  // it goes back through all of those to find each quiet path's last.
-  found = tx.all<PathNow>("""
+// Returns those that exist, in any order.
+fn read_paths(engineer: Engineer, edit tx: Tx, ids: [Int]) -> List<PathNow> {
+  // `id(…)` is Postgres's other spelling of `(…).id`, which Stet can't parse.
+  tx.all<PathNow>("""
     select path.*, stack.effective_mtu as stack_mtu,
-      coalesce((select id from {access.probes(engineer)} where path_id between path.id and path.id
-        order by path_id desc, id desc limit 1), 0) as last_probe,
+      coalesce((select id(last_probe(path.id))), 0) as last_probe,
       (select coalesce(max(place_in_queue), 0) from {access.retests(engineer)}
-        where agent_id = path.agent_id and state = 'open')
-        + row_number() over (partition by agent_id order by array_position({ids}::int8[], path.id))
-        as place_in_queue
+        where agent_id = path.agent_id and state = 'open') as end_of_queue
     from {access.paths(engineer)}
     join {access.stacks(engineer)} on stack.name = path.stack
     where path.id = any({ids})
     """)
+}
+
+// Returns each id's path, or fails with 400 if an id is unknown or repeated.
+fn in_order_of(ids: [Int], found: [PathNow]) -> List<PathNow> {
   var unused = Map.of(found, path => (path.id, path)), paths = List<PathNow>()
   for index, id in ids {
     path = unused.swap_remove(id) else {
@@ -184,6 +169,32 @@ fn find_paths(engineer: Engineer, edit tx: Tx, ids: [Int]) -> List<PathNow> {
   }
 
   paths
+}
+
+// Returns a retest for each path. Each in turn goes to the back of its agent's queue.
+fn queue_up(paths: [PathNow], reason: Str, opened_by: Str, opened_at: Moment) -> List<NewRetest> {
+  var last_places = Map<Int, Int>(), queued = List<NewRetest>()
+  for path in paths {
+    edit place = last_places.get_or_insert(path.agent_id, path.end_of_queue)
+    place += 1
+    queued.push(NewRetest {
+      path_id: path.id,
+      agent_id: path.agent_id,
+      place_in_queue: place,
+      stack: path.stack,
+      stack_mtu: path.stack_mtu,
+      reason,
+      opened_by,
+      opened_at,
+      last_earlier_probe: path.last_probe,
+      before_status: path.status,
+      before_mtu: path.evidence.inferred_mtu(path.stack_mtu),
+      state: :open,
+      wanted_size: size_search.wanted([], path.stack_mtu),
+    })
+  }
+
+  queued
 }
 
 // ## Cancelling
