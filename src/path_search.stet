@@ -44,12 +44,12 @@ pub fn all_paths(engineer: Engineer) -> sql.Rows<PathRow> {
 }
 
 // A blank value would match nothing, and an empty sheet would look like good news.
-pub type Wanted = Text where not it.is_blank(), "can't be blank"
+pub type FilterValue = Text where not it.is_blank(), "can't be blank"
 
 // A path has to pass each of these that's given, by matching any one of its values.
 pub data Search is http.Query {
-  site: List<Wanted> = [],
-  stack: List<Wanted> = [],
+  site: List<FilterValue> = [],
+  stack: List<FilterValue> = [],
   status: List<Status> = [],
   is_stale: Bool? = none,
   filter: Text = "",
@@ -73,7 +73,7 @@ fn Search.query(self, engineer: Engineer, take among: Filter) -> db_query.Query 
     among,
     is_one_of("site", @site),
     is_one_of("stack", @stack),
-    is_one_of("status", @status.map(status => Wanted(status.name))),
+    is_one_of("status", @status.map(status => FilterValue(status.name))),
     if @is_stale is some(wanted) {
       filters.compare("is_stale", :equal, :bool(wanted))
     } else {
@@ -86,7 +86,7 @@ fn Search.query(self, engineer: Engineer, take among: Filter) -> db_query.Query 
   db_query.build("paths", :all_of(conditions), sort, name => table_for(engineer, name))
 }
 
-fn is_one_of(field: Str, values: [Wanted]) -> Filter {
+fn is_one_of(field: Str, values: [FilterValue]) -> Filter {
   if values.is_empty() { return filters.everything() }
   :any_of(values.map(value => filters.compare(field, :equal, :text(value))))
 }

@@ -18,20 +18,20 @@ pub fn add_routes(edit router: http.Router<Text>) {
   router.query("GET /paths/:id/probes", list_probes)
 }
 
-data Report { path: format.Flat<PathRow>, inferred_mtu: PacketSize? }
-Report is Json { writes_null = true }
+data ShownPath { path: format.Flat<PathRow>, inferred_mtu: PacketSize? }
+ShownPath is Json { writes_null = true }
 
-fn report_on(path: PathRow) -> Report {
-  Report { path: format.Flat(path), inferred_mtu: path.inferred_mtu() }
+fn shown(path: PathRow) -> ShownPath {
+  ShownPath { path: format.Flat(path), inferred_mtu: path.inferred_mtu() }
 }
 
-fn list_paths(engineer: Engineer, search: Search, paging: owned.Wanted<100>) -> Page<Report> {
+fn list_paths(engineer: Engineer, search: Search, paging: owned.Wanted<100>) -> Page<ShownPath> {
   page = search.page(engineer, paging.page())
-  Page { items: page.items.map(report_on), next: page.next }
+  Page { items: page.items.map(shown), next: page.next }
 }
 
-fn show_path(engineer: Engineer, edit tx: Tx, id: Int) -> Report {
-  report_on(error.found(tx.find<PathRow>(path_search.all_paths(engineer), id)))
+fn show_path(engineer: Engineer, edit tx: Tx, id: Int) -> ShownPath {
+  shown(error.found(tx.find<PathRow>(path_search.all_paths(engineer), id)))
 }
 
 data LoggedProbe is Row {

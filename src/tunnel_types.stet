@@ -47,9 +47,9 @@ fn change_overhead(engineer: Engineer, edit tx: Tx, name: Name, new: NewOverhead
 }
 
 fn remove_tunnel_type(engineer: Engineer, edit tx: Tx, name: Name) {
-  user =
+  stack =
     tx.one<Text>("select stack from {access.layers(engineer)} where tunnel_type = {name} limit 1")
-  if user is not none {
+  if stack is not none {
     fail error.conflict("a stack has a layer of that type", code: "in_use")
   }
 

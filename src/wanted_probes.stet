@@ -18,12 +18,12 @@ pub fn add_routes(edit router: http.Router<Text>) {
   })
 }
 
-data Wanted is Json, Row { stack: Text, target: Text, size: PacketSize }
-data Queued is Row { wanted: Wanted, place_in_queue: Int }
+data WantedProbe is Json, Row { stack: Text, target: Text, size: PacketSize }
+data Queued is Row { wanted: WantedProbe, place_in_queue: Int }
 
 // A page's `next` shows what it's sorted by. A retest's id would tell the agent how many the others
 // have had, so each agent's are numbered apart.
-fn list_wanted(caller: SignedIn<Text>, paging: owned.Wanted<100>) -> Page<Wanted> {
+fn list_wanted(caller: SignedIn<Text>, paging: owned.Wanted<100>) -> Page<WantedProbe> {
   agent = access.reading_agent(caller)
   queue: sql.Rows<Queued> = """
     select retest.stack, path.target, retest.wanted_size as size, retest.place_in_queue
