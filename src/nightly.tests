@@ -1,6 +1,7 @@
 import csv
 import keys { FakeKeys }
 import server/scenarios { kill, start, wait }
+import server/test_db
 import ./scenes {
   add_agent, after_a_pass, at, found, log_in, path_is, probe, report, set_link, skip, skip_to,
   with_core_stack, with_server,
@@ -69,6 +70,18 @@ test "a path goes stale once its last probe is over 24 hours old at a pass" with
     expect found(log_in("admin"), "is_stale=true") == [1]
     wait(1m)
     expect found(log_in("admin"), "is_stale=true") == [1, 2]
+  })
+}
+
+test "a stale path's next pass is after a fresh one's" with scenarios {
+  with_server(() => {
+    agent = add_agent(with_core_stack(), "edge1", "ams")
+    _ = probe(agent, 1200, "arrived", target: "stale")
+    skip(24h)
+    _ = probe(agent, 1200, "arrived", target: "fresh")
+    skip_to("2027-03-03T03:00:00Z")
+    expect test_db.rows("select target from path order by review_at, id")
+      == [[some("fresh")], [some("stale")]]
   })
 }
 
